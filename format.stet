@@ -11,6 +11,9 @@
 const high_fraction_bits = 20
 const high_infinity: u32 = 0x7ff0_0000
 
+// This is a NaN in every format.
+const nan_magnitude: u32 = 0x7fff
+
 // Operations work in F64, which can't hold the values of an exponent that's wider than its own.
 pub type ExponentBits = Int where 1 <= it <= 11
 
@@ -49,6 +52,49 @@ pub inline fn Format.widen(self, small: Small) -> F64 {
   sign = u32(small.bits & 0x8000) << 16
   F64.from_bits(u64(sign | high) << 32)
 }
+
+// Returns the closer of x's two neighbours, or the even one in a tie.
+pub inline fn Format.round_nearest(self, x: F64) -> Small {
+  bits = x.bits()
+  place = @locate(bits)
+
+  // The low half can only break a tie, and one bit below the halfway bit does that as well.
+  high = place.high | u32(place.low != 0)
+  shift = Int(min(place.shift, 31))  // At 31 it already rounds to zero.
+  under_half = (u32(0x7fff_ffff) >> (31 - shift)) >> 1
+  is_odd = (high >> shift) & 1
+  @finish(bits, (high +% under_half +% is_odd) >> shift)
+}
+
+// Where a value lies among a format's magnitudes, as a fixed-point number in two halves. Its whole
+// part is `high >> shift`, the magnitude at or below the value. The bits after that say how far the
+// value is toward the next magnitude.
+type Place { high: u32, low: u32, shift: u32 }
+
+// Finds the place of the F64 with these bits, ignoring its sign. In the normal range that only
+// changes the exponent's bias. Below it, the exponent becomes 1, which is where the implicit bit
+// belongs, and the point moves left instead.
+inline fn Format.locate(self, bits: u64) -> Place {
+  high = high_half(bits) & 0x7fff_ffff
+  exponent = min(max(high >> high_fraction_bits, 1), @lowest_exponent())
+  Place {
+    high: high -% ((exponent -% 1) <<% high_fraction_bits),
+    low: u32.wrap(bits),
+    shift: @lowest_exponent() -% exponent +% u32(@spare_bits()),
+  }
+}
+
+// Gives a rounded magnitude the sign of the F64 that it came from, and deals with overflow and NaN.
+inline fn Format.finish(self, bits: u64, magnitude: u32) -> Small {
+  high = high_half(bits)
+
+  // `bits()` gives every NaN the same quiet pattern, so the high half is enough to spot one.
+  is_nan = high & 0x7fff_ffff > high_infinity
+  limited = if is_nan { nan_magnitude } else { min(magnitude, @infinite_magnitude()) }
+  Small { bits: u16.wrap(((high >> 16) & 0x8000) | limited) }
+}
+
+inline fn high_half(bits: u64) -> u32 { u32.wrap(bits >> 32) }
 
 // Returns the high half of the F64 that equals a subnormal. Converting the magnitude to an F32
 // finds its leading bit, which AVX2 has no other instruction for. With 11 exponent bits this isn't

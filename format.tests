@@ -1,4 +1,6 @@
+import half { BF16, F16 }
 import ./plain
+import ./samples
 
 test "every number of every format widens to its plain value" {
   format = Format.new(each(1..=11))
@@ -23,4 +25,41 @@ test "the ends of a format's range" {
   expect Format.new(1).max_value() == 2.0 - 1.0 / 8192.0
   expect Format.new(11).max_value() == F64(31.0).ldexp(1019)
   expect Format.new(11).smallest_positive() == F64(1.0).ldexp(-1026)
+}
+
+test "nearest rounding leaves every number of every format unchanged" {
+  format = Format.new(each(1..=11))
+  for bits in 0..0x10000 {
+    x = format.widen(Small { bits: u16(bits) })
+    expect format.round_nearest(x).bits == if x.is_nan() { 0x7fff } else { u16(bits) }
+  }
+}
+
+test "every tie goes to the even neighbour, and a hair either way decides it" {
+  width = each(1..=11)
+  format = Format.new(width)
+  for below in 0..plain.infinity(width) {
+    tie = plain.value(width, u16(below)) + plain.step(width, below) / 2.0
+    expect format.round_nearest(tie).bits == below + below % 2
+    expect format.round_nearest(tie.nextafter(0.0)).bits == below
+    expect format.round_nearest(tie.nextafter(F64.infinity())).bits == below + 1
+  }
+}
+
+test "nearest rounding agrees with the plain version" (seed: u64) {
+  for width in 1..=11 {
+    for x in samples.values(width, seed, 30) {
+      expect Format.new(width).round_nearest(x).bits == plain.nearest(width, x)
+    }
+  }
+}
+
+test "nearest rounding agrees with std's half precision and bfloat16" (seed: u64) {
+  for x in samples.values(5, seed, 100).filter(x => not x.is_nan()) {
+    expect Format.new(5).round_nearest(x).bits == F16.from_f64(x).bits()
+  }
+
+  for x in samples.values(8, seed, 100).filter(x => not x.is_nan()) {
+    expect Format.new(8).round_nearest(x).bits == BF16.from_f64(x).bits()
+  }
 }

@@ -24,3 +24,28 @@ pub fn value(exponent_bits: Int, bits: u16) -> F64 {
   steps = if magnitude < one { magnitude } else { one + magnitude % one }
   sign * F64(steps) * step(exponent_bits, magnitude)
 }
+
+// The number next to x on the side of zero, and how far x is toward the one after it, from 0 up to
+// but not including 1.
+pub data Position { inner: u16, progress: F64 }
+
+pub fn position(exponent_bits: Int, x: F64) -> Position {
+  if x.is_nan() { return Position { inner: 0x7fff, progress: 0.0 } }
+  sign = if F64(1.0).copysign(x) < 0.0 { 0x8000 } else { 0 }
+
+  var low = 0, high = infinity(exponent_bits)
+  while high - low > 1 {
+    middle = (low + high) / 2
+    if value(exponent_bits, u16(middle)) <= x.abs() { low = middle } else { high = middle }
+  }
+
+  // This is exact, since the difference needs no more bits than x has, and a step is a power of 2.
+  progress = (x.abs() - value(exponent_bits, u16(low))) / step(exponent_bits, low)
+  if progress >= 1.0 { return Position { inner: u16(sign + high), progress: 0.0 } }
+  Position { inner: u16(sign + low), progress }
+}
+
+pub fn nearest(exponent_bits: Int, x: F64) -> u16 {
+  Position { inner, progress } = position(exponent_bits, x)
+  if progress > 0.5 or (progress == 0.5 and inner % 2 == 1) { inner + 1 } else { inner }
+}

@@ -1,0 +1,39 @@
+// Values to round. Generated floats would seldom fall in a narrow format's range, or near a tie.
+
+import random
+import ./plain
+
+// Returns the values at the edges of a format and of F64, and then `count` random ones.
+pub fn values(exponent_bits: Int, seed: u64, count: Size) -> List<F64> {
+  var found: List<F64> = [F64.nan(), F64.infinity(), F64.max_value(), F64.smallest_normal(), 5e-324]
+  one = 2.pow(15 - exponent_bits)
+  for magnitude in [0, 1, one - 1, min(one, plain.infinity(exponent_bits) - 2)] {
+    found.append(around(exponent_bits, magnitude))
+  }
+
+  found.append(around(exponent_bits, plain.infinity(exponent_bits) - 1))
+
+  var rng = random.new(seed)
+  for _ in 0..count {
+    magnitude = rng.below(plain.infinity(exponent_bits))
+    step = plain.step(exponent_bits, magnitude)
+    start = plain.value(exponent_bits, u16(magnitude))
+    found.push(match rng.below(5) {
+      0 => F64.from_bits(rng.next())
+      1 => plain.step(exponent_bits, 0) * rng.float().ldexp(rng.between(-40, 14))
+      2 => start + step * rng.float().ldexp(-rng.below(40))
+      3 => start + step * (0.5 + (rng.float() - 0.5).ldexp(-rng.below(50)))
+      else => start + step * rng.float()
+    })
+  }
+
+  found.flat_map(x => [x, -x])
+}
+
+// Returns a number, the next one and the tie between them, and the F64s on both sides of each.
+fn around(exponent_bits: Int, magnitude: Int) -> List<F64> {
+  [0.0, 0.5, 1.0].flat_map(progress => {
+    x = plain.value(exponent_bits, u16(magnitude)) + progress * plain.step(exponent_bits, magnitude)
+    [x.nextafter(0.0), x, x.nextafter(F64.infinity())]
+  })
+}
