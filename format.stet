@@ -66,10 +66,28 @@ pub inline fn Format.round_nearest(self, x: F64) -> Small {
   @finish(bits, (high +% under_half +% is_odd) >> shift)
 }
 
+// Adds `noise` to the 32 bits of x that are just below the kept part, and then truncates. If the
+// noise is uniformly random, that's stochastic rounding. Use this to bring your own generator.
+pub inline fn Format.round_with_noise(self, x: F64, noise: u32) -> Small {
+  bits = x.bits()
+  place = @locate(bits)
+  carries = place.progress() > ~noise
+  @finish(bits, place.whole() +% u32(carries))
+}
+
 // Where a value lies among a format's magnitudes, as a fixed-point number in two halves. Its whole
 // part is `high >> shift`, the magnitude at or below the value. The bits after that say how far the
 // value is toward the next magnitude.
 type Place { high: u32, low: u32, shift: u32 }
+
+inline fn Place.whole(self) -> u32 { @high >> Int(min(@shift, 31)) }
+
+// Returns the first 32 bits after the point.
+inline fn Place.progress(self) -> u32 {
+  // From a shift of 32, the high half takes the low half's part. It's all gone by 63.
+  shift = Int(min(@shift, 63) & 31)
+  if @shift < 32 { ((@high <<% 1) <<% (31 - shift)) | (@low >> shift) } else { @high >> shift }
+}
 
 // Finds the place of the F64 with these bits, ignoring its sign. In the normal range that only
 // changes the exponent's bias. Below it, the exponent becomes 1, which is where the implicit bit

@@ -63,3 +63,61 @@ test "nearest rounding agrees with std's half precision and bfloat16" (seed: u64
     expect Format.new(8).round_nearest(x).bits == BF16.from_f64(x).bits()
   }
 }
+
+test "no noise changes any number of any format" {
+  format = Format.new(each(1..=11))
+  noise: u32 = each(0, 0x8000_0000, 0xffff_ffff)
+  for bits in 0..0x10000 {
+    x = format.widen(Small { bits: u16(bits) })
+    expect format.round_with_noise(x, noise).bits == if x.is_nan() { 0x7fff } else { u16(bits) }
+  }
+}
+
+test "the odds of each neighbour are exact to the last bit of noise" (seed: u64, noise: u32) {
+  for width in 1..=11 {
+    format = Format.new(width)
+    for x in samples.values(width, seed, 30) {
+      inner = plain.position(width, x).inner
+      first_outward = 2.pow(32) - plain.outward_chances(width, x)
+      expect format.round_with_noise(x, 0).bits == inner
+      expect format.round_with_noise(x, u32(first_outward - 1)).bits == inner
+      if u32.of(first_outward) is some(enough) {
+        expect format.round_with_noise(x, enough).bits == inner + 1
+        expect format.round_with_noise(x, 0xffff_ffff).bits == inner + 1
+      }
+
+      expect format.round_with_noise(x, noise).bits == plain.with_noise(width, x, noise)
+    }
+  }
+}
+
+test "no number lies between a value in range and its rounding" (seed: u64, noise: u32) {
+  for width in 1..=11 {
+    format = Format.new(width)
+    for x in samples.values(width, seed, 30).filter(x => x.abs() <= format.max_value()) {
+      for small in [format.round_with_noise(x, noise), format.round_nearest(x)] {
+        rounded = format.widen(small)
+        expect rounded.is_finite() and rounded * x >= 0.0
+        if rounded.abs() > x.abs() {
+          expect format.widen(Small { bits: small.bits - 1 }).abs() < x.abs()
+        } else {
+          expect format.widen(Small { bits: small.bits + 1 }).abs() > x.abs()
+        }
+      }
+    }
+  }
+}
+
+test "infinity is the neighbour above the largest value" {
+  half = Format.new(5)
+  expect half.widen(half.round_with_noise(65520.0, 0x7fff_ffff)) == 65504.0
+  expect half.widen(half.round_with_noise(65520.0, 0x8000_0000)) == F64.infinity()
+  expect half.widen(half.round_with_noise(-65536.0, 0)) == -F64.infinity()
+}
+
+test "a NaN stays a NaN, whatever its payload" {
+  format = Format.new(each(1..=11))
+  nan = F64.from_bits(each(0x7ff0_0000_0000_0001, 0xfff0_0000_0000_0001, 0xffff_ffff_ffff_ffff))
+  expect format.round_nearest(nan).bits == 0x7fff
+  expect format.round_with_noise(nan, 0xffff_ffff).bits == 0x7fff
+}

@@ -49,3 +49,13 @@ pub fn nearest(exponent_bits: Int, x: F64) -> u16 {
   Position { inner, progress } = position(exponent_bits, x)
   if progress > 0.5 or (progress == 0.5 and inner % 2 == 1) { inner + 1 } else { inner }
 }
+
+// How many of the 2^32 values of the noise should round x away from zero.
+pub fn outward_chances(exponent_bits: Int, x: F64) -> Int {
+  Int((position(exponent_bits, x).progress * 4294967296.0).floor())
+}
+
+pub fn with_noise(exponent_bits: Int, x: F64, noise: u32) -> u16 {
+  inner = position(exponent_bits, x).inner
+  if outward_chances(exponent_bits, x) + Int(noise) >= 2.pow(32) { inner + 1 } else { inner }
+}
