@@ -1,0 +1,31 @@
+// The random bits for stochastic rounding.
+//
+// The generator is SplitMix64, and each of its words makes two draws, low half first. A word
+// depends only on the key and its position, so a vector can work out several at once.
+
+// SplitMix64's increment, which is 2^64 divided by the golden ratio.
+const gamma: u64 = 0x9e37_79b9_7f4a_7c15
+
+pub type Noise { key: u64, drawn: u64 }
+
+// The seed is scrambled, so that seeds which are related don't give overlapping sequences.
+pub fn Noise.new(seed: u64) -> Noise { Noise { key: scramble(seed), drawn: 0 } }
+
+// Returns an independent generator, which depends on this one's key but not on what it has drawn.
+pub fn Noise.stream(self, index: u64) -> Noise { Noise.new(@key ^ scramble(index +% gamma)) }
+
+pub inline fn Noise.next(edit self) -> u32 {
+  word = scramble(@state() +% gamma)
+  half = if @drawn & 1 == 0 { word } else { word >> 32 }
+  @drawn +%= 1
+  u32.wrap(half)
+}
+
+// SplitMix64's state after the words that have been used up.
+inline fn Noise.state(self) -> u64 { @key +% (@drawn >> 1) *% gamma }
+
+inline fn scramble(state: u64) -> u64 {
+  first = (state ^ (state >> 30)) *% 0xbf58_476d_1ce4_e5b9
+  second = (first ^ (first >> 27)) *% 0x94d0_49bb_1331_11eb
+  second ^ (second >> 31)
+}

@@ -1,0 +1,40 @@
+fn draws(take noise: Noise, count: Size) -> List<u32> {
+  var found = List<u32>()
+  for _ in 0..count { found.push(noise.next()) }
+  found
+}
+
+test "seed 0 gives the halves of SplitMix64's reference words" {
+  expected: List<u32> = [
+    0x7b1d_cdaf, 0xe220_a839, 0xa1b9_65f4, 0x6e78_9e6a, 0x8009_454f, 0x06c4_5d18,
+  ]
+  expect draws(Noise.new(0), 6) == expected
+}
+
+test "nearby seeds and their streams share no run of draws" {
+  var seen = Set<(u32, u32)>(), count = 0
+  for seed in 0..8 {
+    root = Noise.new(u64(seed))
+    var family: List<Noise> = [root]
+    for index in 0..8 {
+      family.push(root.stream(u64(index)))
+      for inner in 0..8 { family.push(root.stream(u64(index)).stream(u64(inner))) }
+    }
+
+    for noise in family {
+      drawn = draws(noise, 32)
+      for at in 1..drawn.size {
+        seen.add((drawn[at - 1], drawn[at]))
+        count += 1
+      }
+    }
+  }
+
+  expect seen.size == count
+}
+
+test "a stream doesn't depend on what its parent has drawn" (seed: u64, index: u64) {
+  var parent = Noise.new(seed)
+  _ = parent.next()
+  expect draws(parent.stream(index), 4) == draws(Noise.new(seed).stream(index), 4)
+}
