@@ -39,3 +39,28 @@ pub fn Rounder.round(edit self, x: F64) -> Small {
     @format.round_nearest(x)
   }
 }
+
+// Each operation widens its operands, works in F64 and rounds the result.
+
+pub fn Rounder.add(edit self, a: Small, b: Small) -> Small {
+  @round(@format.widen(a) + @format.widen(b))
+}
+
+pub fn Rounder.subtract(edit self, a: Small, b: Small) -> Small {
+  @round(@format.widen(a) - @format.widen(b))
+}
+
+pub fn Rounder.multiply(edit self, a: Small, b: Small) -> Small {
+  @round(@format.widen(a) * @format.widen(b))
+}
+
+pub fn Rounder.divide(edit self, a: Small, b: Small) -> Small {
+  @round(@format.widen(a) / @format.widen(b))
+}
+
+pub fn Rounder.sqrt(edit self, a: Small) -> Small { @round(@format.widen(a).sqrt()) }
+
+// Adds a change that hasn't been rounded, and so can be smaller than anything the format holds.
+pub fn Rounder.nudge(edit self, a: Small, change: F64) -> Small {
+  @round(@format.widen(a) + change)
+}

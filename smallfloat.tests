@@ -1,3 +1,4 @@
+import half { F16, F16Pair }
 import ./plain
 import ./samples
 
@@ -43,4 +44,61 @@ test "each neighbour comes up as often as its closeness says" {
 
   deviation = (F64(count) * progress * (1.0 - progress)).sqrt()
   expect (F64(outward) - F64(count) * progress).abs() < 4.0 * deviation
+}
+
+test "operations round their wide results" (width: ExponentBits, seed: u64, a: Small, b: Small) {
+  var rounder = Rounder.stochastic(Format.new(width), seed), noise = Noise.new(seed)
+  x = plain.value(width, a.bits)
+  y = plain.value(width, b.bits)
+  expect rounder.add(a, b).bits == plain.with_noise(width, x + y, noise.next())
+  expect rounder.subtract(a, b).bits == plain.with_noise(width, x - y, noise.next())
+  expect rounder.multiply(a, b).bits == plain.with_noise(width, x * y, noise.next())
+  expect rounder.divide(a, b).bits == plain.with_noise(width, x / y, noise.next())
+  expect rounder.sqrt(a).bits == plain.with_noise(width, x.sqrt(), noise.next())
+  expect rounder.nudge(a, y / 7.0).bits == plain.with_noise(width, x + y / 7.0, noise.next())
+}
+
+test "nearest arithmetic agrees with std's half precision" {
+  var rounder = Rounder.nearest(Format.new(5))
+  for a_bits in 0..0x10000 by 251 {
+    for b_bits in 0..0x10000 by 257 {
+      (a, b) = (Small { bits: u16(a_bits) }, Small { bits: u16(b_bits) })
+      (x, y) = (F16Pair.both(F16.from_bits(a.bits)), F16Pair.both(F16.from_bits(b.bits)))
+      expect is_same_half(rounder.add(a, b), x.add(y))
+      expect is_same_half(rounder.subtract(a, b), x.sub(y))
+      expect is_same_half(rounder.multiply(a, b), x.mul(y))
+    }
+  }
+}
+
+fn is_same_half(small: Small, pair: F16Pair) -> Bool {
+  F32.from_half_bits(small.bits).bits() == pair.first().to_f32().bits()
+}
+
+test "an overflow or an undefined result is never an ordinary number" (seed: u64) {
+  format = Format.new(each(1..=11))
+  var rounder = each(Rounder.nearest(format), Rounder.stochastic(format, seed))
+  largest = rounder.round(format.max_value())
+  zero = rounder.round(0.0)
+  infinity = rounder.add(largest, largest)
+  expect format.widen(infinity) == F64.infinity()
+  expect rounder.divide(largest, zero) == infinity
+  expect rounder.subtract(infinity, largest) == infinity
+  expect format.widen(rounder.subtract(infinity, infinity)).is_nan()
+  expect format.widen(rounder.divide(zero, zero)).is_nan()
+  expect format.widen(rounder.sqrt(rounder.round(-1.0))).is_nan()
+}
+
+test "small increments stall with nearest rounding, and survive with stochastic" {
+  half = Format.new(5)
+  var nearest = Rounder.nearest(half), stochastic = Rounder.stochastic(half, 1)
+  var stalled = nearest.round(20.0), moving = stalled
+  for _ in 0..100_000 {
+    stalled = nearest.nudge(stalled, 0.0001)
+    moving = stochastic.nudge(moving, 0.0001)
+  }
+
+  // That takes about 640 steps of 1/64, so the standard deviation is 0.4.
+  expect half.widen(stalled) == 20.0
+  expect (half.widen(moving) - 30.0).abs() < 1.2
 }
