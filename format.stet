@@ -7,6 +7,8 @@
 // The conversions don't branch, and they work on the 32-bit halves of an F64, so that a loop over
 // them fills a vector with twice as many numbers as 64-bit arithmetic would.
 
+import cpu/simd512
+
 // An F64's high half has its sign, its 11 exponent bits and this many of its fraction bits.
 const high_fraction_bits = 20
 const high_infinity: u32 = 0x7ff0_0000
@@ -37,20 +39,32 @@ pub fn Format.smallest_positive(self) -> F64 { @widen(Small { bits: 1 }) }
 
 // Returns a number's exact value.
 pub inline fn Format.widen(self, small: Small) -> F64 {
-  magnitude = u32(small.bits & 0x7fff)
+  bits = u32(small.bits)
+  magnitude = bits & 0x7fff
   aligned = magnitude << @spare_bits()
+
+  // With 11 exponent bits, the format's subnormals are F64's too, and stay as they are.
+  normalize_below: u32 = if @exponent_bits < 11 { 1 << high_fraction_bits } else { 0 }
   high = if magnitude >= @infinite_magnitude() {
     aligned | high_infinity
-  } else if magnitude == 0 {
+  } else if aligned == 0 {
     0
-  } else if aligned >> high_fraction_bits == 0 and @exponent_bits < 11 {
+  } else if aligned < normalize_below {
     @normalize(magnitude)
   } else {
     aligned +% ((@lowest_exponent() - 1) << high_fraction_bits)
   }
 
-  sign = u32(small.bits & 0x8000) << 16
+  sign = (bits & 0x8000) << 16
   F64.from_bits(u64(sign | high) << 32)
+}
+
+// Widens each number into the same position of `values`.
+pub simd fn Format.widen_all(self, smalls: [Small], edit values: [F64]) {
+  require smalls.size == values.size
+
+  simd512.enable()
+  for at, small in smalls { values[at] = @widen(small) }
 }
 
 // Returns the closer of x's two neighbours, or the even one in a tie.
@@ -115,8 +129,7 @@ inline fn Format.finish(self, bits: u64, magnitude: u32) -> Small {
 inline fn high_half(bits: u64) -> u32 { u32.wrap(bits >> 32) }
 
 // Returns the high half of the F64 that equals a subnormal. Converting the magnitude to an F32
-// finds its leading bit, which AVX2 has no other instruction for. With 11 exponent bits this isn't
-// needed, since the format's subnormals are F64's too.
+// finds its leading bit, which AVX2 has no other instruction for.
 inline fn Format.normalize(self, magnitude: u32) -> u32 {
   as_f32 = F32(i32.wrap(magnitude)).bits() >> (23 - high_fraction_bits)
   rebias = u32.wrap(Int(@lowest_exponent()) - @fraction_bits() - 127)

@@ -21,6 +21,25 @@ pub inline fn Noise.next(edit self) -> u32 {
   u32.wrap(half)
 }
 
+// Gives the same draws as calling `next` for each item.
+pub inline fn Noise.fill(edit self, edit draws: [u32]) {
+  start = if @drawn & 1 == 1 and not draws.is_empty() { 1 } else { 0 }
+  if start == 1 { draws[0] = @next() }
+
+  words = (draws.size - start) / 2
+  edit pairs = draws[start..start + 2 * words]
+  var state = @state()
+  for at in 0..words {
+    state +%= gamma
+    word = scramble(state)
+    pairs[2 * at] = u32.wrap(word)
+    pairs[2 * at + 1] = u32.wrap(word >> 32)
+  }
+
+  @drawn +%= u64(2 * words)
+  if start + 2 * words < draws.size { draws[draws.size - 1] = @next() }
+}
+
 // SplitMix64's state after the words that have been used up.
 inline fn Noise.state(self) -> u64 { @key +% (@drawn >> 1) *% gamma }
 

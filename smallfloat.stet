@@ -6,8 +6,12 @@
 
 pub module
 
+import cpu/simd512
 import ./format as layout
 import ./noise { Noise }
+
+// How many numbers a loop takes at a time, so that its scratch space stays in the fastest cache.
+const batch_size = 256
 
 pub type ExponentBits = layout.ExponentBits
 pub type Format = layout.Format
@@ -40,6 +44,26 @@ pub fn Rounder.round(edit self, x: F64) -> Small {
   }
 }
 
+// Rounds each value into the same position of `smalls`. This gives the same results as calling
+// `round` on each in turn, and is several times faster.
+pub simd fn Rounder.round_all(edit self, values: [F64], edit smalls: [Small]) {
+  require values.size == smalls.size
+
+  simd512.enable()
+  format = @format
+  if edit @noise is some(noise) {
+    var draws = [u32(0); batch_size]
+    for start in 0..values.size by batch_size {
+      size = min(batch_size, values.size - start)
+      noise.fill(edit draws[..size])
+      edit batch = smalls[start..start + size]
+      for at, x in values[start..start + size] { batch[at] = format.round_with_noise(x, draws[at]) }
+    }
+  } else {
+    for at, x in values { smalls[at] = format.round_nearest(x) }
+  }
+}
+
 // Each operation widens its operands, works in F64 and rounds the result.
 
 pub fn Rounder.add(edit self, a: Small, b: Small) -> Small {
@@ -63,4 +87,20 @@ pub fn Rounder.sqrt(edit self, a: Small) -> Small { @round(@format.widen(a).sqrt
 // Adds a change that hasn't been rounded, and so can be smaller than anything the format holds.
 pub fn Rounder.nudge(edit self, a: Small, change: F64) -> Small {
   @round(@format.widen(a) + change)
+}
+
+// Nudges each number by the change in the same position. This gives the same results as calling
+// `nudge` on each in turn, and is several times faster.
+pub simd fn Rounder.nudge_all(edit self, edit smalls: [Small], changes: [F64]) {
+  require smalls.size == changes.size
+
+  simd512.enable()
+  format = @format
+  var sums = [0.0; batch_size]
+  for start in 0..smalls.size by batch_size {
+    size = min(batch_size, smalls.size - start)
+    edit batch = smalls[start..start + size]
+    for at, change in changes[start..start + size] { sums[at] = format.widen(batch[at]) + change }
+    @round_all(sums[..size], edit batch)
+  }
 }

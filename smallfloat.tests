@@ -102,3 +102,49 @@ test "small increments stall with nearest rounding, and survive with stochastic"
   expect half.widen(stalled) == 20.0
   expect (half.widen(moving) - 30.0).abs() < 1.2
 }
+
+type Cuts = List<u16> where it.size <= 8
+
+// Splits `0..size` into pieces of any size from 0 to over two batches, and then the rest.
+fn pieces(size: Size, cuts: Cuts) -> List<(Int, Int)> {
+  var found = List<(Int, Int)>(), start = 0
+  for cut in cuts {
+    end = min(start + Int(cut) % 600, size)
+    found.push((start, end))
+    start = end
+  }
+
+  found + [(start, size)]
+}
+
+test "slices get the same results however they're cut" (
+  width: ExponentBits,
+  seed: u64,
+  cuts: Cuts,
+) {
+  format = Format.new(width)
+  values = samples.values(width, seed, 400)
+  changes = values.reversed()
+  var bulk = each(Rounder.nearest(format), Rounder.stochastic(format, seed))
+  var single = copy bulk
+
+  var smalls = List.filled(values.size, Small { bits: 0 })
+  for (start, end) in pieces(values.size, cuts) {
+    bulk.round_all(values[start..end], edit smalls[start..end])
+  }
+
+  for at, x in values { expect smalls[at] == single.round(x) }
+
+  before = copy smalls
+  for (start, end) in pieces(values.size, cuts) {
+    bulk.nudge_all(edit smalls[start..end], changes[start..end])
+  }
+
+  for at, change in changes { expect smalls[at] == single.nudge(before[at], change) }
+
+  var widened = List.filled(smalls.size, 0.0)
+  format.widen_all(smalls, edit widened)
+  for at, small in smalls {
+    expect widened[at].bits() == plain.value(width, small.bits).bits()
+  }
+}
