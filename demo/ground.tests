@@ -1,0 +1,58 @@
+import smallfloat { Format }
+
+fn after_years(take ground: Ground, count: Int) -> List<List<F64>> {
+  for _ in 0..count { ground.run_year() }
+  List.filled_by(ground.columns, index => ground.column(index))
+}
+
+fn stochastic(columns: Columns, seed: u64) -> Ground {
+  Ground.of_smalls(columns, Rounder.stochastic(Format.new(5), seed))
+}
+
+// Runs one column for two years with no batches, and passes each cell through `store` every day.
+fn plain_column(index: Int, columns: Int, store: fn(F64) -> F64) -> List<F64> {
+  climate = soil.site_climate(index, columns)
+  var column = List.filled_by(layers, layer => store(soil.balanced_heat(climate, layer)))
+  for day in 0..2 * days_per_year {
+    soil.conduct(edit column, climate + soil.weather(day / days_per_year, day % days_per_year))
+    column = column.map(heat => store(heat))
+  }
+
+  column
+}
+
+test "batches give the same results as one column at a time" {
+  columns = each(1, 8, 11)
+  half = Format.new(5)
+  doubles = after_years(Ground.of_doubles(columns), 2)
+  nearest = after_years(Ground.of_smalls(columns, Rounder.nearest(half)), 2)
+  for index in 0..columns {
+    expect doubles[index] == plain_column(index, columns, heat => heat)
+    expect nearest[index]
+      == plain_column(index, columns, heat => half.widen(half.round_nearest(heat)))
+  }
+}
+
+test "a seed repeats its run, and another seed doesn't" {
+  first = after_years(stochastic(9, 1), 1)
+  expect after_years(stochastic(9, 1), 1) == first
+  expect after_years(stochastic(9, 2), 1) != first
+}
+
+test "deep soil stalls with nearest rounding, and follows the reference with stochastic" {
+  set_time_limit(120s)
+  deep = 26
+  start = Ground.of_smalls(1, Rounder.nearest(Format.new(5)))
+  reference = after_years(Ground.of_doubles(1), 100)[0][deep]
+
+  // The heat equation's solution for a steadily warming surface gives 0.54 °C at this depth.
+  expect (reference - start.column(0)[deep] - 0.54).abs() < 0.02
+  expect after_years(start, 100)[0][deep] == start.column(0)[deep]
+  expect (after_years(stochastic(1, 1), 100)[0][deep] - reference).abs() < 0.2
+}
+
+test "a format that can't hold the soil's heat fails" {
+  format = Format.new(each(1, 2, 3))
+  var ground = Ground.of_smalls(4, each(Rounder.nearest(format), Rounder.stochastic(format, 1)))
+  expect ground.run_year() fails Overflow { year: 0 }
+}
