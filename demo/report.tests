@@ -1,0 +1,34 @@
+import smallfloat { Format, Rounder }
+
+fn row(year: Int, reference: F64, nearest: F64, stochastic: F64) -> Row {
+  Row {
+    year,
+    reference: Summary { deep: reference, thawed: 1.0, error: 0.0 },
+    nearest: Summary { deep: nearest, thawed: 2.0, error: 0.5 },
+    stochastic: Summary { deep: stochastic, thawed: 3.0, error: 0.25 },
+  }
+}
+
+test "a summary has the columns' means, and their error" {
+  doubles = Ground.of_doubles(4)
+  exact = summarize(doubles, doubles)
+  expect exact.deep.is_near(-8.0 + 0.03 * soil.depth[deep_layer], 1e-12)
+  expect exact.thawed == 0.0 and exact.error == 0.0
+
+  // No cell is below -16 °C, so four fraction bits put each within a quarter of a degree.
+  coarse = summarize(Ground.of_smalls(4, Rounder.nearest(Format.new(11))), doubles)
+  expect 0.05 < coarse.error <= 0.25
+}
+
+test "the table has each number under its heading" {
+  lines = table_text([row(30, -6.0, -7.0, -8.0)])
+  expect lines.lines()[2]
+    == "  30   -6.00   -7.00      -8.00    1.00    2.00       3.00     0.50       0.25"
+}
+
+test "the chart marks each ground's warming since the first row" {
+  chart = chart_text([row(0, -6.0, -6.5, -6.0), row(30, -5.0, -6.5, -4.0)])
+  expect chart.lines()[1].starts_with("year  0 °C   1 °C   2 °C")
+  expect chart.lines()[2] == "   0 |*"
+  expect chart.lines()[3] == "  30 |n      d      s"
+}

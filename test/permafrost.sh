@@ -1,0 +1,48 @@
+#!/bin/sh
+# Runs the built demo at its full size, which is 112 million cell updates for each kind of storage.
+set -e
+
+work=$(mktemp -d)
+trap 'rm -r "$work"' EXIT
+stet build demo/main.stet -o "$work/permafrost"
+stet build demo/main.stet --no-avx512 -o "$work/narrow"
+
+# All three runs take seconds at most, even on one core.
+STET_CORES=1 timeout 20 "$work/permafrost" > "$work/first"
+cat "$work/first"
+
+# The columns are the year, three deep temperatures, three depths of thaw and two errors.
+awk '
+  function apart(a, b) { return a > b ? a - b : b - a }
+  function check(holds, problem) { if (!holds) { print problem ": " $0; failed = 1 } }
+  NF == 9 && $1 ~ /^[0-9]+$/ {
+    if (rows++ == 0) start = $2
+    check($3 == start, "nearest rounding did not stall")
+    check(apart($4, $2) < 0.03 && apart($7, $5) < 0.03 && $9 < 0.05, "stochastic rounding strayed")
+    if ($1 == 300) check($2 - start > 4 && $8 > 3, "the reference did not pull away")
+  }
+  END { exit failed || rows != 11 }
+' "$work/first"
+
+# A seed gives the same output on any number of cores, and with either width of vector.
+STET_CORES=4 "$work/permafrost" | cmp - "$work/first"
+"$work/narrow" | cmp - "$work/first"
+
+# The seed is used. The coarsest format shows that in two decimal places.
+"$work/permafrost" --exponent-bits 11 --columns 2 --seed 1 > "$work/one"
+"$work/permafrost" --exponent-bits 11 --columns 2 --seed 2 > "$work/two"
+if cmp -s "$work/one" "$work/two"; then exit 1; fi
+
+refuses() {
+  expected=$1 message=$2
+  shift 2
+  status=0
+  "$work/permafrost" "$@" > "$work/out" 2> "$work/error" || status=$?
+  [ "$status" = "$expected" ]
+  [ ! -s "$work/out" ]
+  grep -q -e "$message" "$work/error"
+}
+
+refuses 1 "give the exponent more bits" --exponent-bits 3
+refuses 2 "--exponent-bits" --exponent-bits 12
+refuses 2 "--columns" --columns 0
