@@ -63,6 +63,8 @@ pub inline fn Format.widen(self, small: Small) -> F64 {
 pub simd fn Format.widen_all(self, smalls: [Small], edit values: [F64]) {
   require smalls.size == values.size
 
+  claim never allocates
+
   simd512.enable()
   for at, small in smalls { values[at] = @widen(small) }
 }

@@ -6,6 +6,8 @@
 
 pub module
 
+must not panic
+
 import cpu/simd512
 import ./format as layout
 import ./noise { Noise }
@@ -48,6 +50,8 @@ pub fn Rounder.round(edit self, x: F64) -> Small {
 // `round` on each in turn, and is several times faster.
 pub simd fn Rounder.round_all(edit self, values: [F64], edit smalls: [Small]) {
   require values.size == smalls.size
+
+  claim never allocates
 
   simd512.enable()
   format = @format
@@ -93,6 +97,8 @@ pub fn Rounder.nudge(edit self, a: Small, change: F64) -> Small {
 // `nudge` on each in turn, and is several times faster.
 pub simd fn Rounder.nudge_all(edit self, edit smalls: [Small], changes: [F64]) {
   require smalls.size == changes.size
+
+  claim never allocates
 
   simd512.enable()
   format = @format
