@@ -11,3 +11,12 @@
 5. The same seed gives me the same results, however I batch the work and however many cores run it.
 6. An overflow or a NaN never comes back looking like an ordinary number.
 7. A cell takes two bytes, and a hundred million cell updates take seconds at most.
+
+## Other rules
+- Every NaN rounds to the bits 0x7fff, so a NaN's sign and payload are lost. A value that rounds to zero keeps its sign.
+- A stochastic rounder uses one draw for each value, even an exact one. A stream depends on its parent's seed and its index, and not on what the parent has drawn.
+- An operation's result is rounded to F64 before it's rounded to the format. So with nearest rounding, a `nudge` that ends within F64's precision of a tie counts as that tie.
+- With one exponent bit every finite number is a subnormal, so the format is fixed point between -2 and 2.
+- The demo's cell holds its heat in degrees, which is its temperature while it's frozen, and includes the heat that melted its ice after that.
+- If the format can't hold the soil's heat, as with three exponent bits or fewer, the demo prints no results and exits with 1. Bad options exit with 2.
+- The demo's timing goes to standard error, so its standard output depends only on its options.
