@@ -7,7 +7,11 @@
 // The conversions don't branch, and they work on the 32-bit halves of an F64, so that a loop over
 // them fills a vector with twice as many numbers as 64-bit arithmetic would.
 
+part proofs/format
+
 import cpu/simd512
+import ./exact
+import ./proofs/order
 
 // An F64's high half has its sign, its 11 exponent bits and this many of its fraction bits.
 const high_fraction_bits = 20
@@ -85,9 +89,17 @@ pub inline fn Format.round_nearest(self, x: F64) -> Small {
 // Adds `noise` to the 32 bits of x that are just below the kept part, and then truncates. If the
 // noise is uniformly random, that's stochastic rounding. Use this to bring your own generator.
 pub inline fn Format.round_with_noise(self, x: F64, noise: u32) -> Small {
+  claim result.bits == exact.with_noise(@exponent_bits, x, noise)
+
   bits = x.bits()
   place = @locate(bits)
   carries = place.progress() > ~noise
+  proof {
+    place_finds_inner(self, x)
+    progress_is_the_chances(self, x)
+    finish_signs_and_limits(self, x, place.whole() +% u32(carries))
+  }
+
   @finish(bits, place.whole() +% u32(carries))
 }
 
