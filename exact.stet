@@ -79,3 +79,11 @@ pub spec fn with_noise(width: ExponentBits, x: F64, noise: u32) -> Int {
   is_outward = outward_chances(width, x) + noise >= 1 << 32
   sign(x) + inner(width, x) + if is_outward { 1 } else { 0 }
 }
+
+pub spec fn nearest(width: ExponentBits, x: F64) -> Int {
+  if x.is_nan() { return 0x7fff }
+  gap = step(width, inner(width, x))
+  is_tie = 2 * excess(width, x) == gap
+  is_outward = 2 * excess(width, x) > gap or (is_tie and inner(width, x) % 2 == 1)
+  sign(x) + inner(width, x) + if is_outward { 1 } else { 0 }
+}

@@ -75,6 +75,8 @@ pub simd fn Format.widen_all(self, smalls: [Small], edit values: [F64]) {
 
 // Returns the closer of x's two neighbours, or the even one in a tie.
 pub inline fn Format.round_nearest(self, x: F64) -> Small {
+  claim result.bits == exact.nearest(@exponent_bits, x)
+
   bits = x.bits()
   place = @locate(bits)
 
@@ -83,6 +85,12 @@ pub inline fn Format.round_nearest(self, x: F64) -> Small {
   shift = Int(min(place.shift, 31))  // At 31 it already rounds to zero.
   under_half = (u32(0x7fff_ffff) >> (31 - shift)) >> 1
   is_odd = (high >> shift) & 1
+  proof {
+    sum_carries_past_half(place)
+    if not x.is_nan() { nearest_place_is_nearest(self, x) }
+    finish_signs_and_limits(self, x, (high +% under_half +% is_odd) >> shift)
+  }
+
   @finish(bits, (high +% under_half +% is_odd) >> shift)
 }
 

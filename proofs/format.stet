@@ -88,3 +88,33 @@ proof fn progress_is_the_chances(format: Format, x: F64) {
   shift_of_sum(place.shift, 32)
   common_factor_cancels(place.rest(), 1 << place.shift, (1 << 32) * last_bit(x))
 }
+
+// A Place's nearest integer, or the even one in a tie.
+spec fn Place.nearest(self) -> Int {
+  is_tie = 2 * @rest() == 1 << @point()
+  is_outward = 2 * @rest() > 1 << @point() or (is_tie and @whole() % 2 == 1)
+  @whole() + if is_outward { 1 } else { 0 }
+}
+
+// `round_nearest`'s sum. The point only moves past bit 21 when the high half is a bare significand.
+proof fn sum_carries_past_half(place: Place) {
+  require place.high < 0x8000_0000, place.shift >= 6, place.shift <= 21 or place.high < 1 << 21
+
+  spec high = place.high | u32(place.low != 0)
+  spec shift = Int(min(place.shift, 31))
+  spec under_half = (u32(0x7fff_ffff) >> (31 - shift)) >> 1
+  claim (high +% under_half +% ((high >> shift) & 1)) >> shift == place.nearest()
+
+  cases min(place.shift, 31)
+}
+
+proof fn nearest_place_is_nearest(format: Format, x: F64) {
+  require not x.is_nan()
+
+  spec place = format.locate(x.bits())
+  spec width = format.exponent_bits
+  claim exact.nearest(width, x) == exact.sign(x) + min(place.nearest(), exact.infinity(width))
+
+  place_is_exact(format, x)
+  place_finds_inner(format, x)
+}
