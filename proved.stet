@@ -1,6 +1,21 @@
 // Laws that compare several calls. They hold for every format and every F64.
 
-import ./format { Format }
+import ./exact
+import ./format as layout { Format, Small }
+
+// A number widens to its exact value, with its own sign. Infinities and NaNs stay what they are.
+pub proof fn widening_is_exact(format: Format, small: Small) {
+  spec width = format.exponent_bits
+  spec magnitude = small.bits & 0x7fff
+  spec x = format.widen(small)
+  claim x.is_finite() == (magnitude < exact.infinity(width))
+  claim x.is_nan() == (magnitude > exact.infinity(width))
+  claim if not x.is_nan() { exact.sign(x) == small.bits & 0x8000 }
+  claim if x.is_finite() { exact.absolute(x) == exact.value(width, magnitude) }
+
+  if magnitude < exact.infinity(width) { layout.widening_keeps_value(format, small) }
+  layout.widening_keeps_kind(format, small)
+}
 
 // Noise can only choose between the truncated number and the one after it, and more noise never
 // gives a smaller one.

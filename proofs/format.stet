@@ -118,3 +118,80 @@ proof fn nearest_place_is_nearest(format: Format, x: F64) {
   place_is_exact(format, x)
   place_finds_inner(format, x)
 }
+
+// Converting n to an F32 moves its leading bit to the implicit bit's place.
+proof fn conversion_moves_leading_bit(n: u32) {
+  require 0 < n < 0x4000
+
+  spec bits = F32(i32.wrap(n)).bits()
+  spec top = n.bit_width() - 1
+  claim bits == (126 + top) * (1 << 23) + n * (1 << (23 - top))
+
+  // The prover only works out a conversion's bits on a short range with literal limits and shifts.
+  prove if 1 <= n <= 2 { bits == (126 << 23) + (n << 23) }
+  prove if 2 <= n <= 4 { bits == (127 << 23) + (n << 22) }
+  prove if 4 <= n <= 8 { bits == (128 << 23) + (n << 21) }
+  prove if 8 <= n <= 16 { bits == (129 << 23) + (n << 20) }
+  prove if 16 <= n <= 32 { bits == (130 << 23) + (n << 19) }
+  prove if 32 <= n <= 64 { bits == (131 << 23) + (n << 18) }
+  prove if 64 <= n <= 128 { bits == (132 << 23) + (n << 17) }
+  prove if 128 <= n <= 256 { bits == (133 << 23) + (n << 16) }
+  prove if 256 <= n <= 512 { bits == (134 << 23) + (n << 15) }
+  prove if 512 <= n <= 1024 { bits == (135 << 23) + (n << 14) }
+  prove if 1024 <= n <= 2048 { bits == (136 << 23) + (n << 13) }
+  prove if 2048 <= n <= 4096 { bits == (137 << 23) + (n << 12) }
+  prove if 4096 <= n <= 8192 { bits == (138 << 23) + (n << 11) }
+  prove if 8192 <= n <= 12288 { bits == (139 << 23) + (n << 10) }
+  prove if 12288 <= n <= 16384 { bits == (139 << 23) + (n << 10) }
+  cases n.bit_width()
+}
+
+proof fn normalize_moves_leading_bit(format: Format, magnitude: u32) {
+  require 0 < magnitude < 1 << format.fraction_bits(), format.exponent_bits < 11
+
+  spec top = magnitude.bit_width() - 1
+  spec exponent = format.lowest_exponent() - format.fraction_bits() + top
+  claim format.normalize(magnitude) == (exponent - 1) * (1 << 20) + magnitude * (1 << (20 - top))
+
+  conversion_moves_leading_bit(magnitude)
+  cases magnitude.bit_width()
+}
+
+// `locate` undoes `widen`, and leaves nothing after the point.
+proof fn widened_place_is_whole(format: Format, small: Small) {
+  spec width = format.exponent_bits
+  spec magnitude = u32(small.bits & 0x7fff)
+  spec place = format.locate(format.widen(small).bits())
+
+  require magnitude < exact.infinity(width)
+
+  claim place.low == 0 and place.high == magnitude * (1 << place.shift)
+  claim place.whole() == magnitude and place.rest() == 0
+
+  if 0 < magnitude < 1 << format.fraction_bits() and width < 11 {
+    normalize_moves_leading_bit(format, magnitude)
+    cases width, magnitude.bit_width()
+  } else {
+    cases width
+  }
+}
+
+pub proof fn widening_keeps_value(format: Format, small: Small) {
+  require small.bits & 0x7fff < exact.infinity(format.exponent_bits)
+
+  claim exact.absolute(format.widen(small))
+    == exact.value(format.exponent_bits, small.bits & 0x7fff)
+
+  widened_place_is_whole(format, small)
+  place_is_exact(format, format.widen(small))
+}
+
+pub proof fn widening_keeps_kind(format: Format, small: Small) {
+  spec width = format.exponent_bits
+  spec x = format.widen(small)
+  claim x.is_finite() == (small.bits & 0x7fff < exact.infinity(width))
+  claim x.is_nan() == (small.bits & 0x7fff > exact.infinity(width))
+  claim if not x.is_nan() { exact.sign(x) == small.bits & 0x8000 }
+
+  cases width
+}
