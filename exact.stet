@@ -26,9 +26,16 @@ pub spec fn scale(exponent_bits: ExponentBits, fraction_bits: Int, magnitude: In
 
 pub spec fn magnitude_of(x: F64) -> Int { Int(x.bits() & 0x7fff_ffff_ffff_ffff) }
 
-// The value of x without its sign. An infinity counts as 2^1024.
-pub spec fn absolute(x: F64) -> Int {
-  significand(52, magnitude_of(x)) * (1 << scale(11, 52, magnitude_of(x)))
+// The value of an F64's magnitude. Infinity counts as 2^1024.
+pub spec fn double_value(magnitude: Int) -> Int {
+  significand(52, magnitude) * (1 << scale(11, 52, magnitude))
+}
+
+// The value of x, without its sign and with it.
+pub spec fn absolute(x: F64) -> Int { double_value(magnitude_of(x)) }
+
+pub spec fn signed(x: F64) -> Int {
+  if sign(x) == 0 { absolute(x) } else { -absolute(x) }
 }
 
 // The sign of x, as a small float's top bit.

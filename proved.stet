@@ -2,6 +2,7 @@
 
 import ./exact
 import ./format as layout { Format, Small }
+import ./proofs/neighbours
 
 // A number widens to its exact value, with its own sign. Infinities and NaNs stay what they are.
 pub proof fn widening_is_exact(format: Format, small: Small) {
@@ -15,6 +16,39 @@ pub proof fn widening_is_exact(format: Format, small: Small) {
 
   if magnitude < exact.infinity(width) { layout.widening_keeps_value(format, small) }
   layout.widening_keeps_kind(format, small)
+}
+
+// A value that the format can represent comes back unchanged, including -0 and the infinities.
+pub proof fn numbers_pass_unchanged(format: Format, small: Small, noise: u32) {
+  require not format.widen(small).is_nan()
+
+  spec x = format.widen(small)
+  claim format.round_with_noise(x, noise) == small
+  claim format.round_nearest(x) == small
+
+  neighbours.roundings_are_neighbours(format, x, noise)
+  neighbours.number_is_its_only_neighbour(format, small, format.round_with_noise(x, noise))
+  neighbours.number_is_its_only_neighbour(format, small, format.round_nearest(x))
+}
+
+// A value lands on one of its own two neighbours, since it never gets past any other number. This
+// uses F64's own comparisons, and nothing from exact.stet.
+pub proof fn values_land_on_a_neighbour(
+  format: Format,
+  x: F64,
+  noise: u32,
+  small: Small,
+  other: Small,
+) {
+  require small == format.round_with_noise(x, noise) or small == format.round_nearest(x)
+
+  claim if format.widen(other) <= x { format.widen(other) <= format.widen(small) }
+  claim if x <= format.widen(other) { format.widen(small) <= format.widen(other) }
+
+  if not x.is_nan() {
+    neighbours.roundings_are_neighbours(format, x, noise)
+    neighbours.neighbour_passes_no_number(format, x, small, other)
+  }
 }
 
 // Noise can only choose between the truncated number and the one after it, and more noise never

@@ -1,0 +1,120 @@
+// What follows for a number that's one of a value's two neighbours, whichever rounding chose it.
+
+import /exact
+import /format as layout { Format, Small }
+import ./order
+
+pub spec fn magnitude(small: Small) -> Int { Int(small.bits) % 0x8000 }
+
+// It has x's sign, and is x's inner neighbour or, if x is beyond that, the next magnitude.
+pub spec fn is_neighbour(format: Format, x: F64, small: Small) -> Bool {
+  inner = exact.sign(x) + exact.inner(format.exponent_bits, x)
+  small.bits == inner or (small.bits == inner + 1 and exact.excess(format.exponent_bits, x) > 0)
+}
+
+pub proof fn inner_brackets(format: Format, x: F64) {
+  spec width = format.exponent_bits
+  spec inner = exact.inner(width, x)
+  claim 0 <= inner <= exact.infinity(width) < 0x7fff
+  claim exact.value(width, inner) <= exact.absolute(x)
+  claim exact.value(width, inner + 1) == exact.value(width, inner) + exact.step(width, inner)
+  claim 0 <= exact.excess(width, x) < exact.step(width, inner)
+
+  order.search_is_right(width, exact.absolute(x), exact.infinity(width))
+  order.next_is_a_step_up(width, inner)
+}
+
+pub proof fn roundings_are_neighbours(format: Format, x: F64, noise: u32) {
+  require not x.is_nan()
+
+  claim is_neighbour(format, x, format.round_with_noise(x, noise))
+  claim is_neighbour(format, x, format.round_nearest(x))
+
+  inner_brackets(format, x)
+}
+
+// An infinity widens to 2^1024, which is at least what exact.value gives it.
+pub proof fn widened_value(format: Format, small: Small) {
+  spec width = format.exponent_bits
+  spec x = format.widen(small)
+  claim x.is_nan() == (magnitude(small) > exact.infinity(width))
+  claim x.is_finite() == (magnitude(small) < exact.infinity(width))
+  claim if not x.is_nan() { exact.sign(x) + magnitude(small) == small.bits }
+  claim if x.is_finite() { exact.absolute(x) == exact.value(width, magnitude(small)) }
+  claim if magnitude(small) == exact.infinity(width) {
+    exact.absolute(x)
+      == exact.double_value(0x7ff0_0000_0000_0000)
+      >= exact.value(width, magnitude(small))
+  }
+
+  layout.widening_keeps_kind(format, small)
+  if magnitude(small) < exact.infinity(width) { layout.widening_keeps_value(format, small) }
+  prove exact.double_value(0x7ff0_0000_0000_0000) >= exact.value(width, exact.infinity(width)) by {
+    cases width
+  }
+}
+
+// Compares a number's magnitude with x's neighbours, by comparing its value with x.
+pub proof fn magnitudes_compare(format: Format, x: F64, other: Small) {
+  require not x.is_nan(), not format.widen(other).is_nan()
+
+  spec width = format.exponent_bits
+  spec inner = exact.inner(width, x)
+  spec outer = if exact.excess(width, x) > 0 { inner + 1 } else { inner }
+  claim if exact.absolute(format.widen(other)) <= exact.absolute(x) { magnitude(other) <= inner }
+  claim if exact.absolute(format.widen(other)) >= exact.absolute(x) { magnitude(other) >= outer }
+
+  inner_brackets(format, x)
+  widened_value(format, other)
+  if magnitude(other) > inner {
+    order.values_rise(width, inner + 1, magnitude(other))
+  } else {
+    order.values_rise(width, magnitude(other), inner)
+  }
+}
+
+pub proof fn widening_keeps_order(format: Format, a: Small, b: Small) {
+  require not format.widen(a).is_nan(), not format.widen(b).is_nan()
+
+  claim (magnitude(a) <= magnitude(b))
+    == (exact.absolute(format.widen(a)) <= exact.absolute(format.widen(b)))
+  claim (magnitude(a) == 0) == (exact.absolute(format.widen(a)) == 0)
+
+  widened_value(format, a)
+  widened_value(format, b)
+  order.values_rise(format.exponent_bits, 0, magnitude(a))
+  order.values_rise(
+    format.exponent_bits,
+    min(magnitude(a), magnitude(b)),
+    max(magnitude(a), magnitude(b)),
+  )
+}
+
+pub proof fn neighbour_passes_no_number(format: Format, x: F64, small: Small, other: Small) {
+  require not x.is_nan(), is_neighbour(format, x, small)
+
+  claim not format.widen(small).is_nan()
+  claim if format.widen(other) <= x { format.widen(other) <= format.widen(small) }
+  claim if x <= format.widen(other) { format.widen(small) <= format.widen(other) }
+
+  inner_brackets(format, x)
+  widened_value(format, small)
+  if not format.widen(other).is_nan() {
+    magnitudes_compare(format, x, other)
+    widening_keeps_order(format, small, other)
+    widening_keeps_order(format, other, small)
+    order.doubles_compare_by_value(format.widen(other), x)
+    order.doubles_compare_by_value(x, format.widen(other))
+    order.doubles_compare_by_value(format.widen(other), format.widen(small))
+    order.doubles_compare_by_value(format.widen(small), format.widen(other))
+  }
+}
+
+pub proof fn number_is_its_only_neighbour(format: Format, small: Small, neighbour: Small) {
+  require not format.widen(small).is_nan(), is_neighbour(format, format.widen(small), neighbour)
+
+  claim neighbour == small
+
+  magnitudes_compare(format, format.widen(small), small)
+  widened_value(format, small)
+}
