@@ -51,6 +51,36 @@ pub proof fn values_land_on_a_neighbour(
   }
 }
 
+// Of the 2^32 values of the noise, the share that rounds x outward is how far x is from the inner
+// neighbour to the outer one, rounded down. The others give the inner one.
+pub proof fn odds_follow_closeness(format: Format, x: F64, inner: Small, outer: Small, noise: u32) {
+  spec (low, high) = (exact.absolute(format.widen(inner)), exact.absolute(format.widen(outer)))
+
+  require outer.bits == inner.bits + 1, format.widen(outer).is_finite()
+  require inner.bits & 0x8000 == exact.sign(x), low <= exact.absolute(x) < high
+
+  spec chances = (exact.absolute(x) - low) * (1 << 32) / (high - low)
+  claim format.round_with_noise(x, noise)
+    == if noise >= (1 << 32) - chances { outer } else { inner }
+
+  neighbours.bracket_is_inner(format, x, inner, outer)
+}
+
+// Small increments survive: over all the noise, the mean of the results is x, to within 2^-32 of
+// the gap between its neighbours.
+pub proof fn rounding_is_unbiased(format: Format, x: F64) {
+  require x.abs() <= format.max_value()
+
+  spec width = format.exponent_bits
+  spec total = range_list(0, 1 << 32)
+    .sum(noise => exact.absolute(format.widen(format.round_with_noise(x, u32(noise)))))
+  claim 0 <= exact.absolute(x) * (1 << 32) - total < exact.step(width, exact.inner(width, x))
+
+  neighbours.range_ends(format, x)
+  neighbours.inner_brackets(format, x)
+  neighbours.results_add_up(format, x, 1 << 32)
+}
+
 // Noise can only choose between the truncated number and the one after it, and more noise never
 // gives a smaller one.
 pub proof fn noise_moves_one_step_at_most(format: Format, x: F64, less: u32, more: u32) {

@@ -118,3 +118,63 @@ pub proof fn number_is_its_only_neighbour(format: Format, small: Small, neighbou
   magnitudes_compare(format, format.widen(small), small)
   widened_value(format, small)
 }
+
+pub proof fn bracket_is_inner(format: Format, x: F64, inner: Small, outer: Small) {
+  spec width = format.exponent_bits
+  spec (low, high) = (exact.absolute(format.widen(inner)), exact.absolute(format.widen(outer)))
+
+  require outer.bits == inner.bits + 1, format.widen(outer).is_finite()
+  require low <= exact.absolute(x) < high
+
+  claim not x.is_nan()
+  claim exact.inner(width, x) == magnitude(inner)
+  claim exact.excess(width, x) == exact.absolute(x) - low
+  claim exact.step(width, magnitude(inner)) == high - low
+
+  widened_value(format, inner)
+  widened_value(format, outer)
+  order.doubles_rise(0, exact.magnitude_of(x))
+  prove magnitude(outer) == magnitude(inner) + 1
+  if x.is_nan() {
+    order.doubles_rise(exact.magnitude_of(format.widen(outer)), exact.magnitude_of(x))
+  }
+
+  order.search_finds(width, exact.absolute(x), magnitude(inner), exact.infinity(width))
+  order.next_is_a_step_up(width, magnitude(inner))
+}
+
+// A value that's no larger than `max_value` has finite neighbours.
+pub proof fn range_ends(format: Format, x: F64) {
+  require x.abs() <= format.max_value()
+
+  spec width = format.exponent_bits
+  spec largest = Small { bits: u16(exact.infinity(width) - 1) }
+  claim not x.is_nan()
+  claim exact.inner(width, x) + (if exact.excess(width, x) > 0 { 1 } else { 0 })
+    < exact.infinity(width)
+
+  prove identical(format.max_value(), format.widen(largest))
+  widened_value(format, largest)
+  order.doubles_compare_by_value(x.abs(), format.widen(largest))
+  prove exact.magnitude_of(x.abs()) == exact.magnitude_of(x) and exact.sign(x.abs()) == 0
+  magnitudes_compare(format, x, largest)
+}
+
+pub proof fn results_add_up(format: Format, x: F64, count: Int) {
+  require x.abs() <= format.max_value(), 0 <= count <= 1 << 32
+  decreases count
+
+  spec width = format.exponent_bits
+  spec inner = exact.inner(width, x)
+  spec outward = max(count + exact.outward_chances(width, x) - (1 << 32), 0)
+  claim range_list(0, count)
+      .sum(noise => exact.absolute(format.widen(format.round_with_noise(x, u32(noise)))))
+    == count * exact.value(width, inner) + outward * exact.step(width, inner)
+
+  range_ends(format, x)
+  inner_brackets(format, x)
+  if count > 0 {
+    results_add_up(format, x, count - 1)
+    widened_value(format, format.round_with_noise(x, u32(count - 1)))
+  }
+}

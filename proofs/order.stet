@@ -56,7 +56,7 @@ proof fn next_double_is_larger(magnitude: Int) {
   claim exact.double_value(magnitude) < exact.double_value(magnitude + 1)
 }
 
-proof fn doubles_rise(low: Int, high: Int) {
+pub proof fn doubles_rise(low: Int, high: Int) {
   require 0 <= low <= high
   decreases high - low
 
