@@ -38,6 +38,8 @@ pub spec fn signed(x: F64) -> Int {
   if sign(x) == 0 { absolute(x) } else { -absolute(x) }
 }
 
+pub spec fn distance(x: F64, y: F64) -> Int { max(signed(x) - signed(y), signed(y) - signed(x)) }
+
 // The sign of x, as a small float's top bit.
 pub spec fn sign(x: F64) -> Int {
   if x.bits() >= 1 << 63 { 0x8000 } else { 0 }

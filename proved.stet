@@ -3,6 +3,7 @@
 import ./exact
 import ./format as layout { Format, Small }
 import ./proofs/neighbours
+import ./proofs/order
 
 // A number widens to its exact value, with its own sign. Infinities and NaNs stay what they are.
 pub proof fn widening_is_exact(format: Format, small: Small) {
@@ -79,6 +80,50 @@ pub proof fn rounding_is_unbiased(format: Format, x: F64) {
   neighbours.range_ends(format, x)
   neighbours.inner_brackets(format, x)
   neighbours.results_add_up(format, x, 1 << 32)
+}
+
+// No number is closer to x than its nearest rounding, and if another is as close, that's the odd
+// one.
+pub proof fn nearest_is_closest(format: Format, x: F64, other: Small) {
+  require x.abs() <= format.max_value(), format.widen(other).is_finite()
+
+  spec small = format.round_nearest(x)
+  spec error = exact.distance(format.widen(small), x)
+  claim error <= exact.distance(format.widen(other), x)
+  claim if error == exact.distance(format.widen(other), x) {
+    format.widen(other) == format.widen(small) or small.bits % 2 == 0
+  }
+
+  neighbours.range_ends(format, x)
+  neighbours.inner_brackets(format, x)
+  neighbours.widened_value(format, small)
+  neighbours.others_are_further(format, x, other)
+  order.doubles_compare_by_value(format.widen(other), format.widen(small))
+  order.doubles_compare_by_value(format.widen(small), format.widen(other))
+}
+
+// The range that the laws above speak of has every finite number in it.
+pub proof fn max_value_is_the_largest(format: Format, small: Small) {
+  claim format.max_value().is_finite()
+  claim format.widen(small).is_finite() == (format.widen(small).abs() <= format.max_value())
+
+  neighbours.finite_is_in_range(format, small)
+}
+
+// A NaN stays a NaN, and nothing else becomes one or changes its sign. A value that's a whole step
+// beyond the largest number is never finite afterward.
+pub proof fn overflow_and_nan_stay_visible(format: Format, x: F64, noise: u32, small: Small) {
+  require small == format.round_with_noise(x, noise) or small == format.round_nearest(x)
+
+  spec width = format.exponent_bits
+  claim format.widen(small).is_nan() == x.is_nan()
+  claim if not x.is_nan() { exact.sign(format.widen(small)) == exact.sign(x) }
+  claim if exact.absolute(x) >= exact.value(width, exact.infinity(width)) {
+    not format.widen(small).is_finite()
+  }
+
+  neighbours.inner_brackets(format, x)
+  neighbours.widened_value(format, small)
 }
 
 // Noise can only choose between the truncated number and the one after it, and more noise never

@@ -178,3 +178,40 @@ pub proof fn results_add_up(format: Format, x: F64, count: Int) {
     widened_value(format, format.round_with_noise(x, u32(count - 1)))
   }
 }
+
+// No finite number lies strictly between x's two neighbours.
+pub proof fn others_are_further(format: Format, x: F64, other: Small) {
+  require format.widen(other).is_finite()
+
+  spec width = format.exponent_bits
+  spec inner = exact.inner(width, x)
+  spec value = exact.absolute(format.widen(other))
+  claim 0 <= exact.value(width, inner)
+  claim 0 <= value <= exact.value(width, inner) or value >= exact.value(width, inner + 1)
+
+  inner_brackets(format, x)
+  widened_value(format, other)
+  order.values_rise(width, 0, inner)
+  order.values_rise(width, 0, magnitude(other))
+  if magnitude(other) > inner {
+    order.values_rise(width, inner + 1, magnitude(other))
+  } else {
+    order.values_rise(width, magnitude(other), inner)
+  }
+}
+
+pub proof fn finite_is_in_range(format: Format, small: Small) {
+  spec x = format.widen(small)
+  spec largest = Small { bits: u16(exact.infinity(format.exponent_bits) - 1) }
+  claim format.max_value().is_finite()
+  claim x.is_finite() == (x.abs() <= format.max_value())
+
+  prove identical(format.max_value(), format.widen(largest))
+  widened_value(format, largest)
+  widened_value(format, small)
+  if not x.is_nan() {
+    widening_keeps_order(format, small, largest)
+    order.doubles_compare_by_value(x.abs(), format.widen(largest))
+    prove exact.magnitude_of(x.abs()) == exact.magnitude_of(x) and exact.sign(x.abs()) == 0
+  }
+}
