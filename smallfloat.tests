@@ -30,6 +30,20 @@ test "a seed repeats its results, and another seed or stream doesn't" (seed: u64
   expect roundings(Rounder.nearest(half).stream(seed), ties).all(tie => half.widen(tie) == 2048.0)
 }
 
+test "every bit of a seed, and of a stream's index, changes the results" (seed: u64, index: u64) {
+  half = Format.new(5)
+  ties = List.filled(128, 2049.0)
+  rounder = Rounder.stochastic(half, seed)
+  (from_root, from_stream) = (roundings(rounder, ties), roundings(rounder.stream(index), ties))
+  for bit in 0..64 {
+    flip = u64(1) << bit
+    reseeded = Rounder.stochastic(half, seed ^ flip)
+    expect roundings(reseeded, ties) != from_root
+    expect roundings(reseeded.stream(index), ties) != from_stream
+    expect roundings(rounder.stream(index ^ flip), ties) != from_stream
+  }
+}
+
 test "each neighbour comes up as often as its closeness says" {
   width = each(1, 5, 8, 11)
   inner: u16 = each(0, 0x3c00, 0xbc00)
