@@ -6,29 +6,34 @@
 // SplitMix64's increment, which is 2^64 divided by the golden ratio.
 const gamma: u64 = 0x9e37_79b9_7f4a_7c15
 
-pub type Noise { key: u64, drawn: u64 }
+// The state is SplitMix64's, after the words that have been used up.
+pub type Noise { key: u64, state: u64, is_half_used: Bool }
 
 // The seed is scrambled, so that seeds which are related don't give overlapping sequences.
-pub fn Noise.new(seed: u64) -> Noise { Noise { key: scramble(seed), drawn: 0 } }
+pub fn Noise.new(seed: u64) -> Noise {
+  key = scramble(seed)
+  Noise { key, state: key, is_half_used: false }
+}
 
 // Returns an independent generator, which depends on this one's key but not on what it has drawn.
 pub fn Noise.stream(self, index: u64) -> Noise { Noise.new(@key ^ scramble(index +% gamma)) }
 
 pub inline fn Noise.next(edit self) -> u32 {
-  word = scramble(@state() +% gamma)
-  half = if @drawn & 1 == 0 { word } else { word >> 32 }
-  @drawn +%= 1
+  word = scramble(@state +% gamma)
+  half = if @is_half_used { word >> 32 } else { word }
+  @state +%= if @is_half_used { gamma } else { 0 }
+  @is_half_used = not @is_half_used
   u32.wrap(half)
 }
 
 // Gives the same draws as calling `next` for each item.
 pub inline fn Noise.fill(edit self, edit draws: [u32]) {
-  start = if @drawn & 1 == 1 and not draws.is_empty() { 1 } else { 0 }
+  start = if @is_half_used and not draws.is_empty() { 1 } else { 0 }
   if start == 1 { draws[0] = @next() }
 
   words = (draws.size - start) / 2
   edit pairs = draws[start..start + 2 * words]
-  var state = @state()
+  var state = @state
   for at in 0..words {
     state +%= gamma
     word = scramble(state)
@@ -36,12 +41,9 @@ pub inline fn Noise.fill(edit self, edit draws: [u32]) {
     pairs[2 * at + 1] = u32.wrap(word >> 32)
   }
 
-  @drawn +%= u64(2 * words)
+  @state = state
   if start + 2 * words < draws.size { draws[draws.size - 1] = @next() }
 }
-
-// SplitMix64's state after the words that have been used up.
-inline fn Noise.state(self) -> u64 { @key +% (@drawn >> 1) *% gamma }
 
 inline fn scramble(state: u64) -> u64 {
   first = (state ^ (state >> 30)) *% 0xbf58_476d_1ce4_e5b9

@@ -47,3 +47,20 @@ test "a stream doesn't depend on what its parent has drawn" (seed: u64, index: u
   _ = parent.next()
   expect draws(parent.stream(index), 4) == draws(Noise.new(seed).stream(index), 4)
 }
+
+test "filling gives the single draws from any state" (start: Noise, count: u8) {
+  var bulk = copy start, single = copy start
+  var filled = List.filled(count, u32(0))
+  bulk.fill(edit filled)
+  for draw in filled { expect draw == single.next() }
+  expect bulk == single
+}
+
+// A count of the draws would wrap here, and `fill` and `next` once disagreed about what came next.
+test "filling gives the single draws across the 2^64th" {
+  var bulk = Noise { key: 1, state: 1 +% 0x7fff_ffff_ffff_ffff *% gamma, is_half_used: false }
+  expected = draws(bulk, 4)
+  var filled = List.filled(4, u32(0))
+  bulk.fill(edit filled)
+  expect filled == expected
+}
