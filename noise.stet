@@ -3,6 +3,8 @@
 // The generator is SplitMix64, and each of its words makes two draws, low half first. A word
 // depends only on the key and its position, so a vector can work out several at once.
 
+part proofs/noise
+
 // SplitMix64's increment, which is 2^64 divided by the golden ratio.
 const gamma: u64 = 0x9e37_79b9_7f4a_7c15
 
@@ -18,7 +20,28 @@ pub fn Noise.new(seed: u64) -> Noise {
 // Returns an independent generator, which depends on this one's key but not on what it has drawn.
 pub fn Noise.stream(self, index: u64) -> Noise { Noise.new(@key ^ scramble(index +% gamma)) }
 
+// The draw that comes next.
+pub spec fn Noise.peek(self) -> u32 {
+  word = scramble(@state +% gamma)
+  u32(if @is_half_used { word / (1 << 32) } else { word % (1 << 32) })
+}
+
+// The generator after this many more draws.
+pub spec fn Noise.after(self, count: Int) -> Noise {
+  decreases max(count, 0)
+
+  if count <= 0 { return self }
+  last = @after(count - 1)
+  if last.is_half_used {
+    Noise { ..last, state: last.state +% gamma, is_half_used: false }
+  } else {
+    Noise { ..last, is_half_used: true }
+  }
+}
+
 pub inline fn Noise.next(edit self) -> u32 {
+  claim result == (old self).peek() and self == (old self).after(1)
+
   word = scramble(@state +% gamma)
   half = if @is_half_used { word >> 32 } else { word }
   @state +%= if @is_half_used { gamma } else { 0 }
@@ -28,6 +51,9 @@ pub inline fn Noise.next(edit self) -> u32 {
 
 // Gives the same draws as calling `next` for each item.
 pub inline fn Noise.fill(edit self, edit draws: [u32]) {
+  claim every at in 0..draws.size { draws[at] == (old self).after(at).peek() }
+  claim self == (old self).after(draws.size)
+
   start = if @is_half_used and not draws.is_empty() { 1 } else { 0 }
   if start == 1 { draws[0] = @next() }
 
@@ -35,6 +61,9 @@ pub inline fn Noise.fill(edit self, edit draws: [u32]) {
   edit pairs = draws[start..start + 2 * words]
   var state = @state
   for at in 0..words {
+    invariant Noise { ..self, state } == (old self).after(start + 2 * at)
+    invariant every done in 0..2 * at { pairs[done] == (old self).after(start + done).peek() }
+
     state +%= gamma
     word = scramble(state)
     pairs[2 * at] = u32.wrap(word)

@@ -1,0 +1,93 @@
+// Why different seeds and indexes give different draws, and why draws can be taken in any batches.
+
+part of noise
+
+pub proof fn draws_add_up(noise: Noise, first: Int, second: Int) {
+  require first >= 0, second >= 0
+  decreases second
+
+  claim noise.after(first).after(second) == noise.after(first + second)
+
+  if second > 0 { draws_add_up(noise, first, second - 1) }
+}
+
+// Each of `scramble`'s steps can be undone.
+proof fn shifts_undo(n: u64) {
+  spec (by_30, by_27, by_31) = (n ^ (n >> 30), n ^ (n >> 27), n ^ (n >> 31))
+  claim by_30 ^ (by_30 >> 30) ^ (by_30 >> 60) == n
+  claim by_27 ^ (by_27 >> 27) ^ (by_27 >> 54) == n
+  claim by_31 ^ (by_31 >> 31) ^ (by_31 >> 62) == n
+}
+
+proof fn product_undoes(n: u64, factor: u64, inverse: u64) {
+  require factor * inverse % (1 << 64) == 1
+
+  claim (n *% factor) *% inverse == n
+
+  spec (lost, extra) = (n * factor / (1 << 64), factor * inverse / (1 << 64))
+  prove n *% factor == n * factor - lost * (1 << 64)
+  prove (n *% factor) * inverse == n + (n * extra - lost * inverse) * (1 << 64)
+}
+
+proof fn xor_undoes(key: u64, n: u64) { claim key ^ (key ^ n) == n }
+
+spec fn unscramble(word: u64) -> u64 {
+  second = (word ^ (word >> 31) ^ (word >> 62)) *% 0x3196_42b2_d24d_8ec3
+  first = (second ^ (second >> 27) ^ (second >> 54)) *% 0x96de_1b17_3f11_9089
+  first ^ (first >> 30) ^ (first >> 60)
+}
+
+proof fn scramble_undoes(state: u64) {
+  claim unscramble(scramble(state)) == state
+
+  spec first = (state ^ (state >> 30)) *% 0xbf58_476d_1ce4_e5b9
+  spec second = (first ^ (first >> 27)) *% 0x94d0_49bb_1331_11eb
+  shifts_undo(second)
+  product_undoes(first ^ (first >> 27), 0x94d0_49bb_1331_11eb, 0x3196_42b2_d24d_8ec3)
+  shifts_undo(first)
+  product_undoes(state ^ (state >> 30), 0xbf58_476d_1ce4_e5b9, 0x96de_1b17_3f11_9089)
+  shifts_undo(state)
+}
+
+proof fn scramble_is_one_to_one(a: u64, b: u64) {
+  require a != b
+
+  claim scramble(a) != scramble(b)
+
+  scramble_undoes(a)
+  scramble_undoes(b)
+}
+
+pub spec fn starts_differently(a: Noise, b: Noise) -> Bool {
+  a.peek() != b.peek() or a.after(1).peek() != b.after(1).peek()
+}
+
+// No bit of a seed is ignored.
+pub proof fn seeds_differ(a: u64, b: u64) {
+  require a != b
+
+  claim starts_differently(Noise.new(a), Noise.new(b))
+
+  scramble_is_one_to_one(a, b)
+  scramble_is_one_to_one(scramble(a) +% gamma, scramble(b) +% gamma)
+}
+
+// Nor is any bit of an index.
+pub proof fn streams_differ(noise: Noise, a: u64, b: u64) {
+  require a != b
+
+  claim starts_differently(noise.stream(a), noise.stream(b))
+
+  scramble_is_one_to_one(a +% gamma, b +% gamma)
+  xor_undoes(noise.key, scramble(a +% gamma))
+  xor_undoes(noise.key, scramble(b +% gamma))
+  seeds_differ(noise.key ^ scramble(a +% gamma), noise.key ^ scramble(b +% gamma))
+}
+
+pub proof fn streams_ignore_draws(noise: Noise, count: Int, index: u64) {
+  decreases max(count, 0)
+
+  claim noise.after(count).stream(index) == noise.stream(index)
+
+  if count > 0 { streams_ignore_draws(noise, count - 1, index) }
+}
