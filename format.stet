@@ -31,7 +31,11 @@ pub data Small { bits: u16 }
 // eight give bfloat16.
 pub type Format { pub readonly exponent_bits: ExponentBits }
 
-pub fn Format.new(exponent_bits: ExponentBits) -> Format { Format { exponent_bits } }
+pub fn Format.new(exponent_bits: ExponentBits) -> Format {
+  claim result.exponent_bits == exponent_bits
+
+  Format { exponent_bits }
+}
 
 pub inline fn Format.fraction_bits(self) -> Int { 15 - @exponent_bits }
 
@@ -67,6 +71,7 @@ pub inline fn Format.widen(self, small: Small) -> F64 {
 pub simd fn Format.widen_all(self, smalls: [Small], edit values: [F64]) {
   require smalls.size == values.size
 
+  claim every at, small in smalls { identical(values[at], @widen(small)) }
   claim never allocates
 
   simd512.enable()

@@ -4,6 +4,8 @@ import ./exact
 import ./format as layout { Format, Small }
 import ./proofs/neighbours
 import ./proofs/order
+import ./noise as generator { Noise }
+import ./smallfloat { Rounder }
 
 // A number widens to its exact value, with its own sign. Infinities and NaNs stay what they are.
 pub proof fn widening_is_exact(format: Format, small: Small) {
@@ -141,4 +143,31 @@ pub proof fn noise_moves_one_step_at_most(format: Format, x: F64, less: u32, mor
 pub proof fn nearest_is_a_neighbour(format: Format, x: F64) {
   claim format.round_nearest(x) == format.round_with_noise(x, 0)
     or format.round_nearest(x) == format.round_with_noise(x, 0xffff_ffff)
+}
+
+// A nearest rounder always rounds to nearest in its format, and so do its streams.
+pub proof fn nearest_rounders_round_to_nearest(format: Format, count: Int, index: u64, x: F64) {
+  spec rounder = Rounder.nearest(format).after(count)
+  claim rounder.format == format and rounder.peek(x) == format.round_nearest(x)
+  claim rounder.stream(index) == rounder
+}
+
+// A stochastic rounder uses its seed's draws in turn. A stream uses those of its seed and index,
+// whatever its parent has drawn.
+pub proof fn stochastic_rounders_use_their_draws(
+  format: Format,
+  seed: u64,
+  count: Int,
+  index: u64,
+  later: Int,
+  x: F64,
+) {
+  spec rounder = Rounder.stochastic(format, seed).after(count)
+  spec stream = rounder.stream(index).after(later)
+  claim rounder.format == format and stream.format == format
+  claim rounder.peek(x) == format.round_with_noise(x, Noise.new(seed).after(count).peek())
+  claim stream.peek(x)
+    == format.round_with_noise(x, Noise.new(seed).stream(index).after(later).peek())
+
+  generator.streams_ignore_draws(Noise.new(seed), count, index)
 }

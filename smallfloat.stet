@@ -10,7 +10,7 @@ must not panic
 
 import cpu/simd512
 import ./format as layout
-import ./noise { Noise }
+import ./noise as generator { Noise }
 
 // How many numbers a loop takes at a time, so that its scratch space stays in the fastest cache.
 const batch_size = 256
@@ -38,7 +38,35 @@ pub fn Rounder.stream(self, index: u64) -> Rounder {
   Rounder { format: @format, noise: @noise.map(noise => noise.stream(index)) }
 }
 
+// What rounding x would give now.
+pub spec fn Rounder.peek(self, x: F64) -> Small {
+  noise = @noise else return @format.round_nearest(x)
+  @format.round_with_noise(x, noise.peek())
+}
+
+// The rounder after this many more roundings.
+pub spec fn Rounder.after(self, count: Int) -> Rounder {
+  noise = @noise else return self
+  Rounder { ..self, noise: noise.after(count) }
+}
+
+// Work can be cut into batches anywhere.
+pub proof fn roundings_add_up(rounder: Rounder, first: Int, second: Int) {
+  require first >= 0, second >= 0
+
+  claim rounder.after(first).after(second) == rounder.after(first + second)
+
+  if rounder.noise is some(noise) { generator.draws_add_up(noise, first, second) }
+}
+
+// This rounder was `before`, and has since rounded x to `small` and done nothing else.
+pub spec fn Rounder.has_rounded(self, before: Rounder, x: F64, small: Small) -> Bool {
+  small == before.peek(x) and self == before.after(1)
+}
+
 pub fn Rounder.round(edit self, x: F64) -> Small {
+  claim @has_rounded(old self, x, result)
+
   if edit @noise is some(noise) {
     @format.round_with_noise(x, noise.next())
   } else {
@@ -51,15 +79,28 @@ pub fn Rounder.round(edit self, x: F64) -> Small {
 pub simd fn Rounder.round_all(edit self, values: [F64], edit smalls: [Small]) {
   require values.size == smalls.size
 
+  claim every at, x in values { smalls[at] == (old self).after(at).peek(x) }
+  claim self == (old self).after(values.size)
   claim never allocates
 
   simd512.enable()
   format = @format
   if edit @noise is some(noise) {
     var draws = [u32(0); batch_size]
+    spec first = noise
     for start in 0..values.size by batch_size {
+      invariant noise == first.after(start)
+      invariant every at in 0..start {
+        smalls[at] == format.round_with_noise(values[at], first.after(at).peek())
+      }
+
       size = min(batch_size, values.size - start)
       noise.fill(edit draws[..size])
+      proof generator.draws_add_up(first, start, size)
+      prove every at in 0..size { draws[at] == first.after(start + at).peek() } by {
+        generator.draws_add_up(first, start, at)
+      }
+
       edit batch = smalls[start..start + size]
       for at, x in values[start..start + size] { batch[at] = format.round_with_noise(x, draws[at]) }
     }
@@ -71,25 +112,39 @@ pub simd fn Rounder.round_all(edit self, values: [F64], edit smalls: [Small]) {
 // Each operation widens its operands, works in F64 and rounds the result.
 
 pub fn Rounder.add(edit self, a: Small, b: Small) -> Small {
+  claim @has_rounded(old self, @format.widen(a) + @format.widen(b), result)
+
   @round(@format.widen(a) + @format.widen(b))
 }
 
 pub fn Rounder.subtract(edit self, a: Small, b: Small) -> Small {
+  claim @has_rounded(old self, @format.widen(a) - @format.widen(b), result)
+
   @round(@format.widen(a) - @format.widen(b))
 }
 
 pub fn Rounder.multiply(edit self, a: Small, b: Small) -> Small {
+  claim @has_rounded(old self, @format.widen(a) * @format.widen(b), result)
+
   @round(@format.widen(a) * @format.widen(b))
 }
 
 pub fn Rounder.divide(edit self, a: Small, b: Small) -> Small {
+  claim @has_rounded(old self, @format.widen(a) / @format.widen(b), result)
+
   @round(@format.widen(a) / @format.widen(b))
 }
 
-pub fn Rounder.sqrt(edit self, a: Small) -> Small { @round(@format.widen(a).sqrt()) }
+pub fn Rounder.sqrt(edit self, a: Small) -> Small {
+  claim @has_rounded(old self, @format.widen(a).sqrt(), result)
+
+  @round(@format.widen(a).sqrt())
+}
 
 // Adds a change that hasn't been rounded, and so can be smaller than anything the format holds.
 pub fn Rounder.nudge(edit self, a: Small, change: F64) -> Small {
+  claim @has_rounded(old self, @format.widen(a) + change, result)
+
   @round(@format.widen(a) + change)
 }
 
@@ -98,15 +153,33 @@ pub fn Rounder.nudge(edit self, a: Small, change: F64) -> Small {
 pub simd fn Rounder.nudge_all(edit self, edit smalls: [Small], changes: [F64]) {
   require smalls.size == changes.size
 
+  claim every at, change in changes {
+    smalls[at] == (old self).after(at).peek(@format.widen((old smalls)[at]) + change)
+  }
+
+  claim self == (old self).after(changes.size)
   claim never allocates
 
   simd512.enable()
   format = @format
   var sums = [0.0; batch_size]
   for start in 0..smalls.size by batch_size {
+    invariant self == (old self).after(start)
+    invariant every at in 0..start {
+      smalls[at] == (old self).after(at).peek(format.widen((old smalls)[at]) + changes[at])
+    }
+
+    invariant every at in start..smalls.size { smalls[at] == (old smalls)[at] }
+
     size = min(batch_size, smalls.size - start)
     edit batch = smalls[start..start + size]
     for at, change in changes[start..start + size] { sums[at] = format.widen(batch[at]) + change }
     @round_all(sums[..size], edit batch)
+    proof roundings_add_up(old self, start, size)
+    prove every at in start..start + size {
+      smalls[at] == (old self).after(at).peek(format.widen((old smalls)[at]) + changes[at])
+    } by {
+      roundings_add_up(old self, start, at - start)
+    }
   }
 }
