@@ -33,20 +33,35 @@ pub type Format { pub readonly exponent_bits: ExponentBits }
 
 pub fn Format.new(exponent_bits: ExponentBits) -> Format {
   claim result.exponent_bits == exponent_bits
+  claim never panics
 
   Format { exponent_bits }
 }
 
-pub inline fn Format.fraction_bits(self) -> Int { 15 - @exponent_bits }
+pub inline fn Format.fraction_bits(self) -> Int {
+  claim never panics
+
+  15 - @exponent_bits
+}
 
 // Returns the largest finite value.
-pub fn Format.max_value(self) -> F64 { @widen(Small { bits: u16(@infinite_magnitude() - 1) }) }
+pub fn Format.max_value(self) -> F64 {
+  claim never panics
+
+  @widen(Small { bits: u16(@infinite_magnitude() - 1) })
+}
 
 // Returns the smallest value above zero, which is a subnormal.
-pub fn Format.smallest_positive(self) -> F64 { @widen(Small { bits: 1 }) }
+pub fn Format.smallest_positive(self) -> F64 {
+  claim never panics
+
+  @widen(Small { bits: 1 })
+}
 
 // Returns a number's exact value.
 pub inline fn Format.widen(self, small: Small) -> F64 {
+  claim never panics
+
   bits = u32(small.bits)
   magnitude = bits & 0x7fff
   aligned = magnitude << @spare_bits()
@@ -73,6 +88,7 @@ pub simd fn Format.widen_all(self, smalls: [Small], edit values: [F64]) {
 
   claim every at, small in smalls { identical(values[at], @widen(small)) }
   claim never allocates
+  claim never panics
 
   simd512.enable()
   for at, small in smalls { values[at] = @widen(small) }
@@ -81,6 +97,7 @@ pub simd fn Format.widen_all(self, smalls: [Small], edit values: [F64]) {
 // Returns the closer of x's two neighbours, or the even one in a tie.
 pub inline fn Format.round_nearest(self, x: F64) -> Small {
   claim result.bits == exact.nearest(@exponent_bits, x)
+  claim never panics
 
   bits = x.bits()
   place = @locate(bits)
@@ -103,6 +120,7 @@ pub inline fn Format.round_nearest(self, x: F64) -> Small {
 // noise is uniformly random, that's stochastic rounding. Use this to bring your own generator.
 pub inline fn Format.round_with_noise(self, x: F64, noise: u32) -> Small {
   claim result.bits == exact.with_noise(@exponent_bits, x, noise)
+  claim never panics
 
   bits = x.bits()
   place = @locate(bits)

@@ -24,17 +24,25 @@ pub type Small = layout.Small
 pub type Rounder { pub readonly format: Format, noise: Noise? }
 
 // Rounds to the closer neighbour, and to the even one in a tie.
-pub fn Rounder.nearest(format: Format) -> Rounder { Rounder { format, noise: none } }
+pub fn Rounder.nearest(format: Format) -> Rounder {
+  claim never panics
+
+  Rounder { format, noise: none }
+}
 
 // Rounds to either neighbour, with odds proportional to closeness. The same seed gives the same
 // results.
 pub fn Rounder.stochastic(format: Format, seed: u64) -> Rounder {
+  claim never panics
+
   Rounder { format, noise: Noise.new(seed) }
 }
 
 // Returns a rounder like this one with independent draws, for one piece of a parallel job. It
 // depends only on the seed and the index, and it has streams of its own.
 pub fn Rounder.stream(self, index: u64) -> Rounder {
+  claim never panics
+
   Rounder { format: @format, noise: @noise.map(noise => noise.stream(index)) }
 }
 
@@ -66,6 +74,7 @@ pub spec fn Rounder.has_rounded(self, before: Rounder, x: F64, small: Small) -> 
 
 pub fn Rounder.round(edit self, x: F64) -> Small {
   claim @has_rounded(old self, x, result)
+  claim never panics
 
   if edit @noise is some(noise) {
     @format.round_with_noise(x, noise.next())
@@ -82,6 +91,7 @@ pub simd fn Rounder.round_all(edit self, values: [F64], edit smalls: [Small]) {
   claim every at, x in values { smalls[at] == (old self).after(at).peek(x) }
   claim self == (old self).after(values.size)
   claim never allocates
+  claim never panics
 
   simd512.enable()
   format = @format
@@ -113,30 +123,35 @@ pub simd fn Rounder.round_all(edit self, values: [F64], edit smalls: [Small]) {
 
 pub fn Rounder.add(edit self, a: Small, b: Small) -> Small {
   claim @has_rounded(old self, @format.widen(a) + @format.widen(b), result)
+  claim never panics
 
   @round(@format.widen(a) + @format.widen(b))
 }
 
 pub fn Rounder.subtract(edit self, a: Small, b: Small) -> Small {
   claim @has_rounded(old self, @format.widen(a) - @format.widen(b), result)
+  claim never panics
 
   @round(@format.widen(a) - @format.widen(b))
 }
 
 pub fn Rounder.multiply(edit self, a: Small, b: Small) -> Small {
   claim @has_rounded(old self, @format.widen(a) * @format.widen(b), result)
+  claim never panics
 
   @round(@format.widen(a) * @format.widen(b))
 }
 
 pub fn Rounder.divide(edit self, a: Small, b: Small) -> Small {
   claim @has_rounded(old self, @format.widen(a) / @format.widen(b), result)
+  claim never panics
 
   @round(@format.widen(a) / @format.widen(b))
 }
 
 pub fn Rounder.sqrt(edit self, a: Small) -> Small {
   claim @has_rounded(old self, @format.widen(a).sqrt(), result)
+  claim never panics
 
   @round(@format.widen(a).sqrt())
 }
@@ -144,6 +159,7 @@ pub fn Rounder.sqrt(edit self, a: Small) -> Small {
 // Adds a change that hasn't been rounded, and so can be smaller than anything the format holds.
 pub fn Rounder.nudge(edit self, a: Small, change: F64) -> Small {
   claim @has_rounded(old self, @format.widen(a) + change, result)
+  claim never panics
 
   @round(@format.widen(a) + change)
 }
@@ -159,6 +175,7 @@ pub simd fn Rounder.nudge_all(edit self, edit smalls: [Small], changes: [F64]) {
 
   claim self == (old self).after(changes.size)
   claim never allocates
+  claim never panics
 
   simd512.enable()
   format = @format
