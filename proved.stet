@@ -1,5 +1,6 @@
 // Laws that compare several calls. They hold for every format and every F64.
 
+import cost
 import ./exact
 import ./format as layout { Format, Small }
 import ./proofs/neighbours
@@ -170,4 +171,18 @@ pub proof fn stochastic_rounders_use_their_draws(
     == format.round_with_noise(x, Noise.new(seed).stream(index).after(later).peek())
 
   generator.streams_ignore_draws(Noise.new(seed), count, index)
+}
+
+// A number is its sixteen bits, and has nothing else in it.
+pub proof fn a_small_is_sixteen_bits(a: Small, b: Small) {
+  claim 0 <= a.bits < 1 << 16
+  claim identical(a, b) == (a.bits == b.bits)
+}
+
+// A cell takes two bytes. Stet's model of memory charges a block double, for the allocator's
+// rounding, so this bound is tight: cells of three bytes would break it.
+pub fn cells_take_two_bytes(count: Size, small: Small) -> List<Small> {
+  claim result.size == count and cost.memory() <= 2 * (2 * count) + 64
+
+  List.filled(count, small)
 }
