@@ -39,6 +39,30 @@ test "a seed repeats its run, and another seed doesn't" {
   expect after_years(stochastic(9, 2), 1) != first
 }
 
+// Runs three batches through each of three years, and counts the different ways that a column's
+// deep layers end up. Every column starts the same and far out of balance, and a year's weather
+// doesn't reach that deep, so only the random bits can make them differ.
+fn deep_endings(rounder: Rounder) -> Int {
+  columns = 3 * batch_columns
+  smalls = List.filled_by(columns * layers, cell => {
+    rounder.format.round_nearest(if cell % 2 == 0 { -3.0 } else { -7.0 })
+  })
+
+  var endings = Set<List<u64>>()
+  for year in 0..3 {
+    for column in after_years(Ground { columns, year, cells: :smalls(smalls, rounder) }, 1) {
+      endings.add(column[24..].map(heat => heat.bits()))
+    }
+  }
+
+  endings.size
+}
+
+test "no two columns or years get the same random bits" {
+  expect deep_endings(Rounder.nearest(Format.new(5))) == 1
+  expect deep_endings(Rounder.stochastic(Format.new(5), 1)) == 9 * batch_columns
+}
+
 test "deep soil stalls with nearest rounding, and follows the reference with stochastic" {
   set_time_limit(120s)
   deep = 26
