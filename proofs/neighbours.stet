@@ -1,7 +1,7 @@
 // What follows for a number that's one of a value's two neighbours, whichever rounding chose it.
 
-import /exact
-import /format as layout { Format, Small }
+import ../exact
+import ../format as layout { Format, Small }
 import ./order
 
 pub spec fn magnitude(small: Small) -> Int { Int(small.bits) % 0x8000 }

@@ -1,7 +1,7 @@
 // Magnitudes count up through a format's values in order. These lemmas are about exact.stet alone.
 
-import /exact
-import /format { ExponentBits }
+import ../exact
+import ../format { ExponentBits }
 
 pub proof fn next_is_a_step_up(width: ExponentBits, magnitude: Int) {
   require magnitude >= 0

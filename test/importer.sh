@@ -1,0 +1,38 @@
+#!/bin/sh
+# Adds the package to a fresh project, to check what only an importer's program shows.
+set -e
+
+package=$(pwd)
+work=$(mktemp -d)
+trap 'rm -r "$work"' EXIT
+cd "$work"
+cp "$package/package.stet" .
+stet add "$package" local/smallfloat
+
+# The README's example prints what its comment says.
+sed -n '/^```stet$/,/^```$/p' "$package/README.md" | grep -v '^```' > example.stet
+stet run example.stet > printed
+printf '20.0\n21.0\n' | cmp - printed
+
+# The package's own `never allocates` isn't checked for an importer, so this program claims it too.
+cat > update.stet <<'END'
+import local/smallfloat { Format, Rounder, Small }
+
+fn update(edit rounder: Rounder, edit cells: [Small], edit values: [F64]) {
+  require cells.size == values.size
+
+  claim never allocates
+  claim never panics
+
+  rounder.format.widen_all(cells, edit values)
+  rounder.round_all(values, edit cells)
+  rounder.nudge_all(edit cells, values)
+}
+
+fn main() {
+  var rounder = Rounder.stochastic(Format.new(5), 1)
+  var cells = List.filled(1000, rounder.round(1.0)), values = List.filled(1000, 0.0)
+  update(edit rounder, edit cells, edit values)
+}
+END
+stet prove update.stet
