@@ -80,3 +80,12 @@ test "a format that can't hold the soil's heat fails" {
   var ground = Ground.of_smalls(4, each(Rounder.nearest(format), Rounder.stochastic(format, 1)))
   expect ground.run_year() fails Overflow { year: 0 }
 }
+
+test "an overflow is noticed in any one column of any batch" {
+  half = Format.new(5)
+  columns = batch_columns + 3
+  var smalls = List.filled(columns * layers, half.round_nearest(-5.0))
+  smalls[each(0..columns) * layers + layers - 1] = half.round_nearest(1e6)
+  var ground = Ground { columns, year: 7, cells: :smalls(smalls, Rounder.stochastic(half, 1)) }
+  expect ground.run_year() fails Overflow { year: 7 }
+}

@@ -28,10 +28,12 @@ awk '
 STET_CORES=4 "$work/permafrost" | cmp - "$work/first"
 "$work/narrow" | cmp - "$work/first"
 
-# The seed is used. The coarsest format shows that in two decimal places.
+# The seed is used, up to its top bit. The coarsest format shows that in two decimal places.
 "$work/permafrost" --exponent-bits 11 --columns 2 --seed 1 > "$work/one"
-"$work/permafrost" --exponent-bits 11 --columns 2 --seed 2 > "$work/two"
-if cmp -s "$work/one" "$work/two"; then exit 1; fi
+for seed in 2 4294967297 9223372036854775809; do
+  "$work/permafrost" --exponent-bits 11 --columns 2 --seed "$seed" > "$work/other"
+  if cmp -s "$work/one" "$work/other"; then exit 1; fi
+done
 
 refuses() {
   expected=$1 message=$2
