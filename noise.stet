@@ -61,6 +61,7 @@ pub inline fn Noise.fill(edit self, edit draws: [u32]) {
   edit pairs = draws[start..start + 2 * words]
   var state = @state
   for at in 0..words {
+    // Each word is two of `next`'s draws.
     invariant Noise { ..self, state } == (old self).after(start + 2 * at)
     invariant every done in 0..2 * at { pairs[done] == (old self).after(start + done).peek() }
 

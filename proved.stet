@@ -30,6 +30,7 @@ pub proof fn numbers_pass_unchanged(format: Format, small: Small, noise: u32) {
   claim format.round_with_noise(x, noise) == small
   claim format.round_nearest(x) == small
 
+  // Each rounding gives a neighbour, and a number has no neighbour but itself.
   neighbours.roundings_are_neighbours(format, x, noise)
   neighbours.number_is_its_only_neighbour(format, small, format.round_with_noise(x, noise))
   neighbours.number_is_its_only_neighbour(format, small, format.round_nearest(x))
@@ -50,7 +51,6 @@ pub proof fn values_land_on_a_neighbour(
   claim if x <= format.widen(other) { format.widen(small) <= format.widen(other) }
 
   if not x.is_nan() {
-    neighbours.roundings_are_neighbours(format, x, noise)
     neighbours.neighbour_passes_no_number(format, x, small, other)
   }
 }

@@ -63,8 +63,6 @@ pub proof fn roundings_add_up(rounder: Rounder, first: Int, second: Int) {
   require first >= 0, second >= 0
 
   claim rounder.after(first).after(second) == rounder.after(first + second)
-
-  if rounder.noise is some(noise) { generator.draws_add_up(noise, first, second) }
 }
 
 // This rounder was `before`, and has since rounded x to `small` and done nothing else.
@@ -182,6 +180,8 @@ pub simd fn Rounder.nudge_all(edit self, edit smalls: [Small], changes: [F64]) {
   var sums = [0.0; batch_size]
   for start in 0..smalls.size by batch_size {
     invariant self == (old self).after(start)
+
+    // The batches before this one are nudged, and the rest are untouched.
     invariant every at in 0..start {
       smalls[at] == (old self).after(at).peek(format.widen((old smalls)[at]) + changes[at])
     }

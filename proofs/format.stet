@@ -39,7 +39,6 @@ proof fn place_splits_significand(format: Format, x: F64) {
 
   locate_rebiases(format, x)
   halves_divide(place)
-  cases width, max(exact.magnitude_of(x) / (1 << 52), 1) < format.lowest_exponent()
 }
 
 // The same in values: x is `rest / 2^point` of a step beyond the whole part of its place.
@@ -81,7 +80,6 @@ proof fn progress_is_the_chances(format: Format, x: F64) {
   claim exact.outward_chances(width, x)
     == if place.whole() < exact.infinity(width) { place.progress() } else { 0 }
 
-  locate_rebiases(format, x)
   halves_divide(place)
   place_is_exact(format, x)
   place_finds_inner(format, x)
@@ -143,7 +141,6 @@ proof fn conversion_moves_leading_bit(n: u32) {
   prove if 4096 <= n <= 8192 { bits == (138 << 23) + (n << 11) }
   prove if 8192 <= n <= 12288 { bits == (139 << 23) + (n << 10) }
   prove if 12288 <= n <= 16384 { bits == (139 << 23) + (n << 10) }
-  cases n.bit_width()
 }
 
 proof fn normalize_moves_leading_bit(format: Format, magnitude: u32) {
@@ -154,7 +151,6 @@ proof fn normalize_moves_leading_bit(format: Format, magnitude: u32) {
   claim format.normalize(magnitude) == (exponent - 1) * (1 << 20) + magnitude * (1 << (20 - top))
 
   conversion_moves_leading_bit(magnitude)
-  cases magnitude.bit_width()
 }
 
 // `locate` undoes `widen`, and leaves nothing after the point.
@@ -171,8 +167,6 @@ proof fn widened_place_is_whole(format: Format, small: Small) {
   if 0 < magnitude < 1 << format.fraction_bits() and width < 11 {
     normalize_moves_leading_bit(format, magnitude)
     cases width, magnitude.bit_width()
-  } else {
-    cases width
   }
 }
 

@@ -29,8 +29,6 @@ pub proof fn roundings_are_neighbours(format: Format, x: F64, noise: u32) {
 
   claim is_neighbour(format, x, format.round_with_noise(x, noise))
   claim is_neighbour(format, x, format.round_nearest(x))
-
-  inner_brackets(format, x)
 }
 
 // An infinity widens to 2^1024, which is at least what exact.value gives it.
@@ -49,9 +47,7 @@ pub proof fn widened_value(format: Format, small: Small) {
 
   layout.widening_keeps_kind(format, small)
   if magnitude(small) < exact.infinity(width) { layout.widening_keeps_value(format, small) }
-  prove exact.double_value(0x7ff0_0000_0000_0000) >= exact.value(width, exact.infinity(width)) by {
-    cases width
-  }
+  prove exact.double_value(0x7ff0_0000_0000_0000) >= exact.value(width, exact.infinity(width))
 }
 
 // Compares a number's magnitude with x's neighbours, by comparing its value with x.
@@ -104,9 +100,7 @@ pub proof fn neighbour_passes_no_number(format: Format, x: F64, small: Small, ot
     widening_keeps_order(format, small, other)
     widening_keeps_order(format, other, small)
     order.doubles_compare_by_value(format.widen(other), x)
-    order.doubles_compare_by_value(x, format.widen(other))
     order.doubles_compare_by_value(format.widen(other), format.widen(small))
-    order.doubles_compare_by_value(format.widen(small), format.widen(other))
   }
 }
 
@@ -133,7 +127,6 @@ pub proof fn bracket_is_inner(format: Format, x: F64, inner: Small, outer: Small
 
   widened_value(format, inner)
   widened_value(format, outer)
-  order.doubles_rise(0, exact.magnitude_of(x))
   prove magnitude(outer) == magnitude(inner) + 1
   if x.is_nan() {
     order.doubles_rise(exact.magnitude_of(format.widen(outer)), exact.magnitude_of(x))
@@ -153,10 +146,7 @@ pub proof fn range_ends(format: Format, x: F64) {
   claim exact.inner(width, x) + (if exact.excess(width, x) > 0 { 1 } else { 0 })
     < exact.infinity(width)
 
-  prove identical(format.max_value(), format.widen(largest))
-  widened_value(format, largest)
   order.doubles_compare_by_value(x.abs(), format.widen(largest))
-  prove exact.magnitude_of(x.abs()) == exact.magnitude_of(x) and exact.sign(x.abs()) == 0
   magnitudes_compare(format, x, largest)
 }
 
@@ -191,8 +181,6 @@ pub proof fn others_are_further(format: Format, x: F64, other: Small) {
 
   inner_brackets(format, x)
   widened_value(format, other)
-  order.values_rise(width, 0, inner)
-  order.values_rise(width, 0, magnitude(other))
   if magnitude(other) > inner {
     order.values_rise(width, inner + 1, magnitude(other))
   } else {
@@ -206,12 +194,10 @@ pub proof fn finite_is_in_range(format: Format, small: Small) {
   claim format.max_value().is_finite()
   claim x.is_finite() == (x.abs() <= format.max_value())
 
-  prove identical(format.max_value(), format.widen(largest))
   widened_value(format, largest)
   widened_value(format, small)
   if not x.is_nan() {
     widening_keeps_order(format, small, largest)
     order.doubles_compare_by_value(x.abs(), format.widen(largest))
-    prove exact.magnitude_of(x.abs()) == exact.magnitude_of(x) and exact.sign(x.abs()) == 0
   }
 }

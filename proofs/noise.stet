@@ -23,10 +23,6 @@ proof fn product_undoes(n: u64, factor: u64, inverse: u64) {
   require factor * inverse % (1 << 64) == 1
 
   claim (n *% factor) *% inverse == n
-
-  spec (lost, extra) = (n * factor / (1 << 64), factor * inverse / (1 << 64))
-  prove n *% factor == n * factor - lost * (1 << 64)
-  prove (n *% factor) * inverse == n + (n * extra - lost * inverse) * (1 << 64)
 }
 
 proof fn xor_undoes(key: u64, n: u64) { claim key ^ (key ^ n) == n }
@@ -46,7 +42,7 @@ proof fn scramble_undoes(state: u64) {
   product_undoes(first ^ (first >> 27), 0x94d0_49bb_1331_11eb, 0x3196_42b2_d24d_8ec3)
   shifts_undo(first)
   product_undoes(state ^ (state >> 30), 0xbf58_476d_1ce4_e5b9, 0x96de_1b17_3f11_9089)
-  shifts_undo(state)
+  shifts_undo(state)  // The steps are undone from the last to the first.
 }
 
 proof fn scramble_is_one_to_one(a: u64, b: u64) {

@@ -34,7 +34,6 @@ pub proof fn search_finds(width: ExponentBits, limit: Int, magnitude: Int, top: 
   if top <= magnitude {
     values_rise(width, top, magnitude)
   } else {
-    values_rise(width, magnitude + 1, top)
     search_finds(width, limit, magnitude, top - 1)
   }
 }
@@ -50,22 +49,13 @@ pub proof fn search_is_right(width: ExponentBits, limit: Int, top: Int) {
   if top > 0 { search_is_right(width, limit, top - 1) }
 }
 
-proof fn next_double_is_larger(magnitude: Int) {
-  require magnitude >= 0
-
-  claim exact.double_value(magnitude) < exact.double_value(magnitude + 1)
-}
-
 pub proof fn doubles_rise(low: Int, high: Int) {
   require 0 <= low <= high
   decreases high - low
 
   claim exact.double_value(low) + (high - low) <= exact.double_value(high)
 
-  if low < high {
-    doubles_rise(low, high - 1)
-    next_double_is_larger(high - 1)
-  }
+  if low < high { doubles_rise(low, high - 1) }
 }
 
 // F64's own comparison agrees with exact.stet's values.
@@ -75,8 +65,5 @@ pub proof fn doubles_compare_by_value(x: F64, y: F64) {
   claim (x <= y) == (exact.signed(x) <= exact.signed(y))
 
   spec (a, b) = (exact.magnitude_of(x), exact.magnitude_of(y))
-  prove (x <= y)
-    == ((if exact.sign(x) == 0 { a } else { -a }) <= (if exact.sign(y) == 0 { b } else { -b }))
-  doubles_rise(0, min(a, b))
   doubles_rise(min(a, b), max(a, b))
 }
