@@ -68,13 +68,27 @@ The demo's three runs, of 112 million cell updates each, take 0.5 s in all on on
 | Nearest, AVX2 | 0.8 | 0.9 | 1.8 | 7 |
 
 ## What's proved, and what's tested
-**Proved,** for every format and every F64:
-- `round_with_noise` returns either the bits that it does with no noise, or the next bit pattern up, and more noise never gives the lower of the two. `round_nearest` returns one of those as well. That they're the value's own neighbours, and that a rounder calls these correctly, is only tested.
-- No call of the package panics, given an exponent width in range and slices of matching size. Those two are checked at run time where the caller doesn't prove them.
-- The calls on slices never allocate.
+**Proved,** for every format, every F64 and any 32 bits of noise. Most of these are laws in proved.stet.
+- A number widens to its exact value. Unless it's a NaN, either rounding gives it back unchanged.
+- Any other value lands on one of its own two neighbours, and keeps its sign.
+- For a value in range, the share of the noise that picks each neighbour is its closeness, to 1 in 2^32. So the mean result is the value itself, to within 2^-32 of the gap.
+- For a value in range, nearest rounding gives the closest number, and the even one in a tie.
+- A NaN stays a NaN, and rounding makes no others. A value that's a whole step beyond the largest one becomes infinite.
+- Both tuned roundings return exactly the bits that exact.stet does. That's a plain version in integers of any size, and it's what "exact value" means here.
+- A rounder makes those roundings, with its seed's draws in turn, and an operation rounds its F64 result once. The calls on slices give the same results as single calls and leave the rounder the same, however the work is cut up.
+- Different seeds differ within their first two draws, and so do the streams of one rounder. A stream doesn't depend on what its parent has drawn.
+- A `Small` holds sixteen bits and nothing else. A list of them takes two bytes for each, by Stet's model of memory, which allows the allocator to round a block up to double.
+- No call panics, given an exponent width in range and slices of matching size.
 
-**Tested on every number of every format:** it widens to the right value, and comes back unchanged by nearest rounding and with the least and the most noise. Every tie goes to the even neighbour.
+**Where the proofs stop.** The odds count values of the noise, so they're probabilities only as far as the generator is uniform, which is only tested. The proofs are about the package's source, and `stet add` doesn't prove them again in your project, though `stet prove deps` does. Nothing is proved about the demo.
 
-**Tested on samples,** against a plain version in plain.tests: other values land on a neighbour, with odds that are exact to the last bit of noise; overflows and NaNs stay visible; and the operations and the calls on slices agree with single roundings. Nearest rounding is also compared with std's half precision and bfloat16.
+**Checked at run time,** where the caller doesn't prove them: the exponent's width, and that two slices are the same size. A wrong one panics.
 
-**Also only tested:** a seed repeats its results, and the demo's output doesn't depend on the cores or the width of the vectors. The demo's physics is compared with exact solutions for conduction and thaw.
+**Checked by the compiler:** the calls on slices never allocate, in this project and in the one importing program that test/importer.sh makes. That isn't checked in your program unless you write `claim never allocates` on your own function, and never in JavaScript.
+
+**Only tested:**
+- The generator is SplitMix64, its draws pick each neighbour as often as they should, and nearby seeds and their streams share no run of draws.
+- The conversions agree with a second plain version, in floats, in plain.tests. That's on every number and every tie of every format, and on samples of other values. They also agree with std's half precision and bfloat16, and `smallest_positive` is right on examples.
+- The demo's physics matches exact solutions for conduction and thaw. Its batches and years each get their own random bits, and it notices an overflow in any column.
+- The built demo runs at full size in seconds, and its output doesn't depend on the cores or the width of the vectors.
+- The example above runs in a fresh project.

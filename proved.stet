@@ -1,4 +1,5 @@
-// Laws that compare several calls. They hold for every format and every F64.
+// The package's rules, for every format and every F64. The lines after each law's claims are only
+// hints to the prover, and cite the lemmas in proofs/.
 
 import cost
 import ./exact
@@ -85,8 +86,8 @@ pub proof fn rounding_is_unbiased(format: Format, x: F64) {
   neighbours.results_add_up(format, x, 1 << 32)
 }
 
-// No number is closer to x than its nearest rounding, and if another is as close, that's the odd
-// one.
+// No number is closer to x than its nearest rounding, and if another is as close, the rounding
+// is even.
 pub proof fn nearest_is_closest(format: Format, x: F64, other: Small) {
   require x.abs() <= format.max_value(), format.widen(other).is_finite()
 
