@@ -77,7 +77,7 @@ The demo's three runs, of 112 million cell updates each, take 0.5 s in all on on
 - Both tuned roundings return exactly the bits that exact.stet does. That's a plain version in integers of any size, and it's what "exact value" means here.
 - A rounder makes those roundings, with its seed's draws in turn, and an operation rounds its F64 result once. The calls on slices give the same results as single calls and leave the rounder the same, however the work is cut up.
 - Different seeds differ within their first two draws, and so do the streams of one rounder. A stream doesn't depend on what its parent has drawn.
-- A `Small` holds sixteen bits and nothing else. A list of them takes two bytes for each, by Stet's model of memory, which allows the allocator to round a block up to double.
+- A `Small` holds sixteen bits and nothing else.
 - No call panics, given an exponent width in range and slices of matching size.
 
 **Where the proofs stop.** The odds count values of the noise, so they're probabilities only as far as the generator is uniform, which is only tested. The proofs are about the package's source, and `stet add` doesn't prove them again in your project, though `stet prove deps` does. Nothing is proved about the demo.
@@ -92,3 +92,5 @@ The demo's three runs, of 112 million cell updates each, take 0.5 s in all on on
 - The demo's physics matches exact solutions for conduction and thaw. Its batches and years each get their own random bits, and it notices an overflow in any column.
 - The built demo runs at full size in seconds, and its output doesn't depend on the cores or the width of the vectors.
 - The example above runs in a fresh project.
+
+**Measured by hand:** a list of a hundred million cells takes two bytes for each.

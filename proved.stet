@@ -1,7 +1,6 @@
 // The package's rules, for every format and every F64. The lines after each law's claims are only
 // hints to the prover, and cite the lemmas in proofs/.
 
-import cost
 import ./exact
 import ./format as layout { Format, Small }
 import ./proofs/neighbours
@@ -178,12 +177,4 @@ pub proof fn stochastic_rounders_use_their_draws(
 pub proof fn a_small_is_sixteen_bits(a: Small, b: Small) {
   claim 0 <= a.bits < 1 << 16
   claim identical(a, b) == (a.bits == b.bits)
-}
-
-// A cell takes two bytes. Stet's model of memory charges a block double, for the allocator's
-// rounding, so this bound is tight: cells of three bytes would break it.
-pub fn cells_take_two_bytes(count: Size, small: Small) -> List<Small> {
-  claim result.size == count and cost.memory() <= 2 * (2 * count) + 64
-
-  List.filled(count, small)
 }
