@@ -44,6 +44,14 @@ test "every bit of a seed, and of a stream's index, changes the results" (seed: 
   }
 }
 
+test "an ensemble that counts its seeds from the golden ratio gets different streams" {
+  ties = List.filled(128, 2049.0)
+  first = Rounder.stochastic(Format.new(5), 0x9e37_79b9_7f4a_7c15)
+  second = Rounder.stochastic(Format.new(5), 0x9e37_79b9_7f4a_7c16)
+  expect roundings(first.stream(1), ties) != roundings(second.stream(0), ties)
+  expect roundings(first.stream(0), ties) != roundings(second.stream(1), ties)
+}
+
 test "each neighbour comes up as often as its closeness says" {
   width = each(1, 5, 8, 11)
   inner: u16 = each(0, 0x3c00, 0xbc00)
