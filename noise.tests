@@ -42,6 +42,32 @@ test "nearby seeds and their streams share no run of draws" {
   expect seen.size == count
 }
 
+// The seeds or indexes that someone might count out from a base, by ones or by the golden ratio.
+fn related(base: u64) -> List<u64> {
+  var found = List<u64>()
+  for leaps in -2..=2 {
+    for steps in -2..=2 {
+      found.push(base +% u64.wrap(leaps) *% gamma +% u64.wrap(steps))
+    }
+  }
+
+  found
+}
+
+test "related seeds and indexes all give different generators" (anywhere: u64) {
+  numbers = related(each(0, 1 << 63, anywhere))
+  var family = List<Noise>()
+  for seed in numbers {
+    root = Noise.new(seed)
+    family.push(root)
+    for index in numbers {
+      family.extend([root.stream(index), root.stream(index).stream(seed)])
+    }
+  }
+
+  expect Set.of(family.map(noise => draws(noise, 2))).size == family.size
+}
+
 test "a stream doesn't depend on what its parent has drawn" (seed: u64, index: u64) {
   var parent = Noise.new(seed)
   _ = parent.next()
