@@ -51,9 +51,9 @@ It warms the surface of 32 columns of permafrost by 8 °C over 300 years, in dai
           °C at 50 m                 metres thawed              RMS error, °C
     year  double nearest stochastic  double nearest stochastic  nearest stochastic
        0   -6.49   -6.49      -6.49    0.00    0.00       0.00     0.00       0.00
-      90   -5.76   -6.49      -5.76    1.31    1.30       1.31     0.82       0.01
-     210   -3.73   -6.49      -3.73    2.33    1.95       2.33     2.43       0.02
-     300   -2.15   -6.49      -2.15    6.57    4.02       6.57     3.56       0.02
+      90   -5.76   -6.49      -5.76    1.31    1.30       1.31     0.82       0.02
+     210   -3.73   -6.49      -3.73    2.33    1.95       2.33     2.43       0.01
+     300   -2.15   -6.49      -2.15    6.57    4.02       6.56     3.56       0.02
 
 With nearest rounding the deep soil never warms at all. With stochastic rounding, in the same two bytes a cell, it follows the doubles to about 0.02 °C.
 
@@ -88,6 +88,7 @@ The demo's three runs, of 112 million cell updates each, take 0.5 s in all on on
 
 **Only tested:**
 - The generator is SplitMix64, its draws pick each neighbour as often as they should, and nearby seeds and their streams share no run of draws.
+- Streams differ from their parent and from other seeds' streams, for seeds and indexes that count out from a common base. A generator has a 64-bit key, so any two can still coincide, with odds of about 1 in 2^64.
 - The conversions agree with a second plain version, in floats, in plain.tests. That's on every number and every tie of every format, and on samples of other values. They also agree with std's half precision and bfloat16, and `smallest_positive` is right on examples.
 - The demo's physics matches exact solutions for conduction and thaw. Its batches and years each get their own random bits, and it notices an overflow in any column.
 - The built demo runs at full size in seconds, and its output doesn't depend on the cores or the width of the vectors.

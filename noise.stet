@@ -18,7 +18,9 @@ pub fn Noise.new(seed: u64) -> Noise {
 }
 
 // Returns an independent generator, which depends on this one's key but not on what it has drawn.
-pub fn Noise.stream(self, index: u64) -> Noise { Noise.new(@key ^ scramble(index +% gamma)) }
+// The streams' seeds count up from this one's first word, which has no simple relation to its seed.
+// Scrambling the index as the seed was would let the two cancel, or trade places.
+pub fn Noise.stream(self, index: u64) -> Noise { Noise.new(scramble(@key +% gamma) +% index) }
 
 // The draw that comes next.
 pub spec fn Noise.peek(self) -> u32 {

@@ -15,7 +15,7 @@ test "seed 0 gives the halves of SplitMix64's reference words" {
 test "a wide seed and a wide index give the draws that a Python SplitMix64 gave" {
   root = Noise.new(0x0123_4567_89ab_cdef)
   from_root: List<u32> = [0xf885_0a31, 0xdf8c_00a5, 0xbe36_30a6, 0xa3e6_63ed]
-  from_stream: List<u32> = [0x87e1_5c80, 0x9b11_d801, 0xc122_960c, 0x2278_40b8]
+  from_stream: List<u32> = [0xc172_c1e7, 0x6a4e_4528, 0x3bea_d001, 0x0aff_e8b4]
   expect draws(root, 4) == from_root
   expect draws(root.stream(0xfedc_ba98_7654_3210), 4) == from_stream
 }

@@ -25,8 +25,6 @@ proof fn product_undoes(n: u64, factor: u64, inverse: u64) {
   claim (n *% factor) *% inverse == n
 }
 
-proof fn xor_undoes(key: u64, n: u64) { claim key ^ (key ^ n) == n }
-
 spec fn unscramble(word: u64) -> u64 {
   second = (word ^ (word >> 31) ^ (word >> 62)) *% 0x3196_42b2_d24d_8ec3
   first = (second ^ (second >> 27) ^ (second >> 54)) *% 0x96de_1b17_3f11_9089
@@ -74,10 +72,7 @@ pub proof fn streams_differ(noise: Noise, a: u64, b: u64) {
 
   claim starts_differently(noise.stream(a), noise.stream(b))
 
-  scramble_is_one_to_one(a +% gamma, b +% gamma)
-  xor_undoes(noise.key, scramble(a +% gamma))
-  xor_undoes(noise.key, scramble(b +% gamma))
-  seeds_differ(noise.key ^ scramble(a +% gamma), noise.key ^ scramble(b +% gamma))
+  seeds_differ(scramble(noise.key +% gamma) +% a, scramble(noise.key +% gamma) +% b)
 }
 
 pub proof fn streams_ignore_draws(noise: Noise, count: Int, index: u64) {
