@@ -32,3 +32,8 @@ test "the chart marks each ground's warming since the first row" {
   expect chart.lines()[2] == "   0 |*"
   expect chart.lines()[3] == "  30 |n      d      s"
 }
+
+test "a ground that has cooled isn't drawn as meeting one that stalled" {
+  chart = chart_text([row(0, -6.49, -6.5, -6.5), row(30, -6.42, -6.5, -6.75)])
+  expect chart.lines()[3].ends_with("s *")
+}
