@@ -37,3 +37,24 @@ test "a ground that has cooled isn't drawn as meeting one that stalled" {
   chart = chart_text([row(0, -6.49, -6.5, -6.5), row(30, -6.42, -6.5, -6.75)])
   expect chart.lines()[3].ends_with("s *")
 }
+
+// Reads a chart's last line as a person would, by the labels above it.
+fn warming_shown(chart: Str, letter: Str) -> F64 {
+  lines = chart.lines()
+  axis = lines[1].replace("°", " ")  // This leaves one byte for each character.
+  line = lines[lines.size - 1]
+  zero = axis.find_bytes(" 0 ") else panic("the axis has no 0")
+  one = axis.find_bytes(" 1 ") else panic("the axis has no 1")
+  at = line.find_bytes(letter) else line.find_bytes("*") else panic("the mark is missing")
+  F64(at - 1 - zero) / F64(one - zero)
+}
+
+test "every mark reads as its own warming" (d: i8, n: i8, s: i8) {
+  warmings = [d, n, s].map(tenths => F64(tenths) / 10.0)
+  later = row(30, -6.0 + warmings[0], -6.5 + warmings[1], -7.0 + warmings[2])
+  chart = chart_text([row(0, -6.0, -6.5, -7.0), later])
+  for at, letter in ["d", "n", "s"] {
+    // A character is a seventh of a degree, and a mark is within half of one.
+    expect (warming_shown(chart, letter) - warmings[at]).abs() < 0.072
+  }
+}
