@@ -19,4 +19,5 @@
 - With one exponent bit every finite number is a subnormal, so the format is fixed point between -2 and 2.
 - The demo's cell holds its heat in degrees, which is its temperature while it's frozen, and includes the heat that melted its ice after that.
 - If the format can't hold the soil's heat, as with three exponent bits or fewer, the demo prints no results and exits with 1. Bad options exit with 2.
+- The demo's chart runs from 0 to 8 °C, and grows by whole degrees to fit a mark outside that, as when a coarse format's noise cools the soil.
 - The demo's timing goes to standard error, so its standard output depends only on its options.

@@ -6,7 +6,7 @@ import ./soil { layers }
 // The layer whose temperature is reported, which is about 50 m down.
 pub const deep_layer = 23
 
-const chart_width = 56
+const places_per_degree = 7
 
 // The temperature of the deep layer and the metres thawed are means over the columns. The error is
 // the root mean square of each cell's difference in temperature from the reference.
@@ -55,32 +55,46 @@ pub fn table_text(rows: [Row]) -> Text {
 
 fn cell(x: F64, width: Int) -> Text { x.to_fixed(2).pad_start(width) }
 
-// Draws how far the deep layer has warmed since the first row, on a scale up to the surface's
-// total warming.
+// Draws how far the deep layer has warmed since the first row. The scale goes from 0 to the
+// surface's total warming, and further if a mark needs it.
 pub fn chart_text(rows: [Row]) -> Text {
   require not rows.is_empty()
 
-  first = rows[0]
+  places = rows.map(row => [
+    place_of(row.reference.deep - rows[0].reference.deep),
+    place_of(row.nearest.deep - rows[0].nearest.deep),
+    place_of(row.stochastic.deep - rows[0].stochastic.deep),
+  ])
+
+  var coldest = 0, warmest = place_of(soil.total_warming).ceil_div(places_per_degree)
+  for row_places in places {
+    for place in row_places {
+      coldest = min(coldest, place.floor_div(places_per_degree))
+      warmest = max(warmest, place.ceil_div(places_per_degree))
+    }
+  }
+
+  var axis = ""
+  for degrees in coldest..=warmest { axis.add("{degrees} °C".pad_end(places_per_degree)) }
   var lines: List<Text> = [
     "Warming at {soil.depth[deep_layer].to_fixed(0)} m: d is double, n nearest, s stochastic, and * where they meet.",
-    "year  {List.filled_by(9, degrees => "{degrees} °C".pad_end(chart_width / 8)).join("").trim_end()}",
+    "year  {axis.trim_end()}",
   ]
 
-  for row in rows {
-    var marks = List.filled(chart_width + 1, " ")
-    mark(edit marks, row.reference.deep - first.reference.deep, "d")
-    mark(edit marks, row.nearest.deep - first.nearest.deep, "n")
-    mark(edit marks, row.stochastic.deep - first.stochastic.deep, "s")
+  for index, row in rows {
+    var marks = List.filled((warmest - coldest) * places_per_degree + 1, " ")
+    for ground, letter in ["d", "n", "s"] {
+      at = places[index][ground] - coldest * places_per_degree
+      marks[at] = if marks[at] == " " { letter } else { "*" }
+    }
+
     lines.push("{"{row.year}".pad_start(4)} |{marks.join("").trim_end()}")
   }
 
   lines.join("\n")
 }
 
-fn mark(edit marks: [Str], warming: F64, letter: Str) {
-  from letter
-  require marks.size == chart_width + 1
-
-  at = (warming / soil.total_warming * F64(chart_width)).round().to_int_clamped(0, chart_width)
-  marks[at] = if marks[at] == " " { letter } else { "*" }
+// Returns how many characters to the right of 0 °C a warming is drawn.
+fn place_of(warming: F64) -> Int {
+  (warming * F64(places_per_degree)).round().to_int() else panic("a ground that ran is finite")
 }
