@@ -92,6 +92,7 @@ The demo's three runs, of 112 million cell updates each, take 0.5 s in all on on
 - The conversions agree with a second plain version, in floats, in plain.tests. That's on every number and every tie of every format, and on samples of other values. They also agree with std's half precision and bfloat16, and `smallest_positive` is right on examples.
 - The demo's physics matches exact solutions for conduction and thaw. Its batches and years each get their own random bits, and it notices an overflow in any column.
 - The built demo runs at full size in seconds, and its output doesn't depend on the cores or the width of the vectors.
-- The example above runs in a fresh project.
+- Each cell of a list, and of the demo's ground, takes two bytes by std's `bytes.memory_size`.
+- The example above runs in a fresh project, and the demo prints the rows above.
 
 **Measured by hand:** a list of a hundred million cells takes two bytes for each.

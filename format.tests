@@ -1,3 +1,4 @@
+import bytes
 import half { BF16, F16 }
 import ./plain
 import ./samples
@@ -17,6 +18,11 @@ test "five exponent bits are half precision, and eight are bfloat16" {
     expect Format.new(5).widen(small).bits() == F64(F32.from_half_bits(small.bits)).bits()
     expect Format.new(8).widen(small).bits() == F64(F32.from_bits(u32(bits) << 16)).bits()
   }
+}
+
+test "each number in a list takes two bytes" {
+  empty = bytes.memory_size(List<Small>()) else panic("a list can be measured")
+  expect bytes.memory_size(List.filled(4096, Small { bits: 0 })) == empty + 2 * 4096
 }
 
 test "the ends of a format's range" {

@@ -1,7 +1,7 @@
 // Many columns of soil, whose cells are stored as doubles or as small floats. Both kinds run the
 // same physics in F64, and differ only in what they keep from one day to the next.
 
-import smallfloat { Rounder, Small }
+import smallfloat { Format, Rounder, Small }
 import cpu/simd512
 import ./soil { days_per_year, layers }
 
@@ -69,11 +69,15 @@ pub fn Ground.run_year(edit self) fails Overflow {
       }
 
       // An overflow leaves an infinity or a NaN for good, so once a year is enough to look.
-      if batch.any(cell => not stream.format.widen(cell).is_finite()) { fail Overflow { year } }
+      if has_overflowed(stream.format, batch) { fail Overflow { year } }
     })
   }
 
   @year += 1
+}
+
+fn has_overflowed(format: Format, cells: [Small]) -> Bool {
+  cells.any(cell => not format.widen(cell).is_finite())
 }
 
 // Returns the climates of the batch that starts at this cell.

@@ -1,3 +1,4 @@
+import bytes
 import smallfloat { Format }
 
 fn after_years(take ground: Ground, count: Int) -> List<List<F64>> {
@@ -75,6 +76,14 @@ test "deep soil stalls with nearest rounding, and follows the reference with sto
   expect (after_years(stochastic(1, 1), 100)[0][deep] - reference).abs() < 0.2
 }
 
+test "a ground that has run keeps two bytes for each cell" {
+  var few = stochastic(1, 1), many = stochastic(9, 1)
+  few.run_year()
+  many.run_year()
+  size = bytes.memory_size(few) else panic("a ground can be measured")
+  expect bytes.memory_size(many) == size + 2 * 8 * layers
+}
+
 test "a format that can't hold the soil's heat fails" {
   format = Format.new(each(1, 2, 3))
   var ground = Ground.of_smalls(4, each(Rounder.nearest(format), Rounder.stochastic(format, 1)))
@@ -88,4 +97,12 @@ test "an overflow is noticed in any one column of any batch" {
   smalls[each(0..columns) * layers + layers - 1] = half.round_nearest(1e6)
   var ground = Ground { columns, year: 7, cells: :smalls(smalls, Rounder.stochastic(half, 1)) }
   expect ground.run_year() fails Overflow { year: 7 }
+}
+
+// An infinity turns into a NaN the next day, so only an overflow on a year's last day leaves one.
+test "either infinity counts as an overflow, as a NaN does" {
+  half = Format.new(5)
+  largest = half.round_nearest(half.max_value())
+  expect not has_overflowed(half, [largest])
+  expect has_overflowed(half, [largest, half.round_nearest(each(1e6, -1e6, F64.nan()))])
 }

@@ -20,6 +20,14 @@ test "a summary has the columns' means, and their error" {
   expect 0.05 < coarse.error <= 0.25
 }
 
+test "a summary has its own ground's mean thaw, and not the reference's" {
+  var ground = Ground.of_doubles(2)
+  ground.run_year()
+  (cold, warm) = (soil.thawed_metres(ground.column(0)), soil.thawed_metres(ground.column(1)))
+  expect 0.0 < cold < warm
+  expect summarize(ground, Ground.of_doubles(2)).thawed == (cold + warm) / 2.0
+}
+
 test "the table has each number under its heading" {
   lines = table_text([row(30, -6.0, -7.0, -8.0)])
   expect lines.lines()[2]

@@ -24,6 +24,11 @@ awk '
   END { exit failed || rows != 11 }
 ' "$work/first"
 
+# The README's rows are the ones that the demo prints.
+rows='^ +(0|90|210|300) +-'
+grep -E "$rows" README.md | sed 's/^    //' > "$work/promised"
+grep -E "$rows" "$work/first" | cmp - "$work/promised"
+
 # A seed gives the same output on any number of cores, and with either width of vector.
 STET_CORES=4 "$work/permafrost" | cmp - "$work/first"
 "$work/narrow" | cmp - "$work/first"
@@ -34,6 +39,10 @@ for seed in 2 4294967297 9223372036854775809; do
   "$work/permafrost" --exponent-bits 11 --columns 2 --seed "$seed" > "$work/other"
   if cmp -s "$work/one" "$work/other"; then exit 1; fi
 done
+
+# The number of columns changes the results, and not just the first line, which names it.
+"$work/permafrost" --exponent-bits 11 --columns 3 --seed 1 > "$work/other"
+[ "$(sed 1d "$work/one")" != "$(sed 1d "$work/other")" ]
 
 refuses() {
   expected=$1 message=$2
