@@ -74,6 +74,7 @@ The demo's three runs, of 112 million cell updates each, take 0.5 s in all on on
 - For a value in range, the share of the noise that picks each neighbour is its closeness, to 1 in 2^32. So the mean result is the value itself, to within 2^-32 of the gap.
 - For a value in range, nearest rounding gives the closest number, and the even one in a tie.
 - A NaN stays a NaN, and rounding makes no others. A value that's a whole step beyond the largest one becomes infinite.
+- `max_value` is the largest finite number, and `smallest_positive` is the smallest above zero.
 - Both tuned roundings return exactly the bits that exact.stet does. That's a plain version in integers of any size, and it's what "exact value" means here.
 - A rounder makes those roundings, with its seed's draws in turn, and an operation rounds its F64 result once. The calls on slices give the same results as single calls and leave the rounder the same, however the work is cut up.
 - Different seeds differ within their first two draws, and so do the streams of one rounder. A stream doesn't depend on what its parent has drawn.
@@ -89,7 +90,7 @@ The demo's three runs, of 112 million cell updates each, take 0.5 s in all on on
 **Only tested:**
 - The generator is SplitMix64, its draws pick each neighbour as often as they should, and nearby seeds and their streams share no run of draws.
 - Streams differ from their parent and from other seeds' streams, for seeds and indexes that count out from a common base. A generator has a 64-bit key, so any two can still coincide, with odds of about 1 in 2^64.
-- The conversions agree with a second plain version, in floats, in plain.tests. That's on every number and every tie of every format, and on samples of other values. They also agree with std's half precision and bfloat16, and `smallest_positive` is right on examples.
+- The conversions agree with a second plain version, in floats, in plain.tests. That's on every number and every tie of every format, and on samples of other values. They also agree with std's half precision and bfloat16.
 - The demo's physics matches exact solutions for conduction and thaw. Its batches and years each get their own random bits, and it notices an overflow in any column.
 - The built demo runs at full size in seconds, and its output doesn't depend on the cores or the width of the vectors.
 - Each cell of a list, and of the demo's ground, takes two bytes by std's `bytes.memory_size`.

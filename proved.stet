@@ -105,12 +105,33 @@ pub proof fn nearest_is_closest(format: Format, x: F64, other: Small) {
   order.doubles_compare_by_value(format.widen(small), format.widen(other))
 }
 
-// The range that the laws above speak of has every finite number in it.
+// The range that the laws above speak of has every finite number in it, and ends at one.
 pub proof fn max_value_is_the_largest(format: Format, small: Small) {
   claim format.max_value().is_finite()
+  claim format.widen(format.round_nearest(format.max_value())) == format.max_value()
   claim format.widen(small).is_finite() == (format.widen(small).abs() <= format.max_value())
 
   neighbours.finite_is_in_range(format, small)
+  numbers_pass_unchanged(format, Small { bits: u16(exact.infinity(format.exponent_bits) - 1) }, 0)
+}
+
+// No number lies between zero and `smallest_positive`, which is a number itself.
+pub proof fn smallest_positive_is_the_smallest(format: Format, small: Small) {
+  spec smallest = format.smallest_positive()
+  claim smallest > 0.0 and format.widen(format.round_nearest(smallest)) == smallest
+  claim if format.widen(small) > 0.0 { smallest <= format.widen(small) }
+
+  spec first = Small { bits: 1 }
+  neighbours.widened_value(format, first)
+  numbers_pass_unchanged(format, first, 0)
+  neighbours.widening_keeps_order(format, first, first)
+  order.doubles_compare_by_value(smallest, 0.0)
+  if format.widen(small) > 0.0 {
+    neighbours.widening_keeps_order(format, first, small)
+    neighbours.widening_keeps_order(format, small, first)
+    order.doubles_compare_by_value(format.widen(small), 0.0)
+    order.doubles_compare_by_value(smallest, format.widen(small))
+  }
 }
 
 // A NaN stays a NaN, and nothing else becomes one or changes its sign. A value that's a whole step
