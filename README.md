@@ -78,10 +78,11 @@ The demo's three runs, of 112 million cell updates each, take 0.5 s in all on on
 - Both tuned roundings return exactly the bits that exact.stet does. That's a plain version in integers of any size, and it's what "exact value" means here.
 - A rounder makes those roundings, with its seed's draws in turn, and an operation rounds its F64 result once. The calls on slices give the same results as single calls and leave the rounder the same, however the work is cut up.
 - Different seeds differ within their first two draws, and so do the streams of one rounder. A stream doesn't depend on what its parent has drawn.
+- A seed's draws come in pairs, and none of its first 2^64 pairs repeats. It follows that every value of the noise is equally common over that period.
 - A `Small` holds sixteen bits and nothing else.
 - No call panics, given an exponent width in range and slices of matching size.
 
-**Where the proofs stop.** The odds count values of the noise, so they're probabilities only as far as the generator is uniform, which is only tested. The proofs are about the package's source, and `stet add` doesn't prove them again in your project, though `stet prove deps` does. Nothing is proved about the demo.
+**Where the proofs stop.** The odds count values of the noise, so they're probabilities only as far as the draws of a real run look random, which is only tested. An operation's rules are about its F64 result, which has already been rounded to F64. The proofs are about the package's source, and `stet add` doesn't prove them again in your project, though `stet prove deps` does. Nothing is proved about the demo.
 
 **Checked at run time,** where the caller doesn't prove them: the exponent's width, and that two slices are the same size. A wrong one panics.
 

@@ -1,4 +1,5 @@
-// Why different seeds and indexes give different draws, and why draws can be taken in any batches.
+// Why different seeds and indexes give different draws, why a seed's words don't repeat, and why
+// draws can be taken in any batches.
 
 part of noise
 
@@ -73,6 +74,30 @@ pub proof fn streams_differ(noise: Noise, a: u64, b: u64) {
   claim starts_differently(noise.stream(a), noise.stream(b))
 
   seeds_differ(scramble(noise.key +% gamma) +% a, scramble(noise.key +% gamma) +% b)
+}
+
+proof fn words_step_by_gamma(seed: u64, words: u64) {
+  decreases words
+
+  spec first = Noise.new(seed)
+  claim first.after(2 * Int(words)) == Noise { ..first, state: first.state +% words *% gamma }
+
+  if words > 0 { words_step_by_gamma(seed, words - 1) }
+}
+
+// No two of a seed's first 2^64 words are the same. There are only that many words, so each comes
+// up once, and over that period every value of the noise comes up equally often.
+pub proof fn words_never_repeat(seed: u64, a: u64, b: u64) {
+  require a != b
+
+  spec first = Noise.new(seed)
+  claim starts_differently(first.after(2 * Int(a)), first.after(2 * Int(b)))
+
+  words_step_by_gamma(seed, a)
+  words_step_by_gamma(seed, b)
+  product_undoes(a, gamma, 0xf1de_83e1_9937_733d)
+  product_undoes(b, gamma, 0xf1de_83e1_9937_733d)
+  scramble_is_one_to_one(first.state +% a *% gamma +% gamma, first.state +% b *% gamma +% gamma)
 }
 
 pub proof fn streams_ignore_draws(noise: Noise, count: Int, index: u64) {
