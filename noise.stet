@@ -65,6 +65,8 @@ pub inline fn Noise.fill(edit self, edit draws: [u32]) {
   for at in 0..words {
     // Each word is two of `next`'s draws.
     invariant Noise { ..self, state } == (old self).after(start + 2 * at)
+
+    // The pairs that are filled so far hold those draws, in order.
     invariant every done in 0..2 * at { pairs[done] == (old self).after(start + done).peek() }
 
     state +%= gamma

@@ -122,15 +122,12 @@ pub proof fn smallest_positive_is_the_smallest(format: Format, small: Small) {
   claim if format.widen(small) > 0.0 { smallest <= format.widen(small) }
 
   spec first = Small { bits: 1 }
-  neighbours.widened_value(format, first)
   numbers_pass_unchanged(format, first, 0)
-  neighbours.widening_keeps_order(format, first, first)
   order.doubles_compare_by_value(smallest, 0.0)
   if format.widen(small) > 0.0 {
     neighbours.widening_keeps_order(format, first, small)
     neighbours.widening_keeps_order(format, small, first)
     order.doubles_compare_by_value(format.widen(small), 0.0)
-    order.doubles_compare_by_value(smallest, format.widen(small))
   }
 }
 
