@@ -79,7 +79,7 @@ The demo's three runs, of 112 million cell updates each, take 0.5 s in all on on
 - A rounder makes those roundings, with its seed's draws in turn, and an operation rounds its F64 result once. The calls on slices give the same results as single calls and leave the rounder the same, however the work is cut up.
 - Different seeds differ within their first two draws, and so do the streams of one rounder. A stream doesn't depend on what its parent has drawn.
 - A seed's draws come in pairs, and none of its first 2^64 pairs repeats. It follows that every value of the noise is equally common over that period.
-- A `Small` holds sixteen bits and nothing else.
+- Two `Small`s with the same sixteen bits are identical. Their size in memory is only tested.
 - No call panics, given an exponent width in range and slices of matching size.
 
 **Where the proofs stop.** The odds count values of the noise, so they're probabilities only as far as the draws of a real run look random, which is only tested. An operation's rules are about its F64 result, which has already been rounded to F64. The proofs are about the package's source, and `stet add` doesn't prove them again in your project, though `stet prove deps` does. Nothing is proved about the demo.

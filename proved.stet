@@ -191,7 +191,8 @@ pub proof fn stochastic_rounders_use_their_draws(
   generator.streams_ignore_draws(Noise.new(seed), count, index)
 }
 
-// A number is its sixteen bits, and has nothing else in it.
+// A number's sixteen bits are all that tells it from another. This doesn't limit its size in
+// memory.
 pub proof fn a_small_is_sixteen_bits(a: Small, b: Small) {
   claim 0 <= a.bits < 1 << 16
   claim identical(a, b) == (a.bits == b.bits)
