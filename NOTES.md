@@ -1,9 +1,7 @@
 # Notes
 
 ## Open questions
-- How wide may the exponent be? SPEC.md gives no range. It's 1 to 11 bits here, because operations work in F64, which can't hold the values of a wider one.
-- Should a nearest `nudge` round the exact sum? It rounds the F64 sum, as SPEC.md's "wider precision" allows. So in half precision, 2048 nudged by 1 + 2^-52 counts as a tie and gives 2048, though 2050 is closer by a hair. Keeping the sum's error too would mend that, for more work in each nudge.
-- Should copying a rounder be an error? A copy repeats its random bits. So a loop that passes one to a helper by `take`, instead of by `edit`, gets the same draw each time and can stall, and the compiler only warns. A `unique type` would refuse that, but callers could no longer copy a rounder to go back to an earlier state.
+- Should a nearest field write the closer neighbour of the value itself? The ticket has it round (value − offset)/scale as worked in doubles, so rule 4 is read as being about that double, as it is for a nudge. The two differ only within F64's precision of a tie, for a value much nearer zero than the offset is. With the span 0 to 8, 3/4096 − 1e-17 reads 4/4096, though 2/4096 is closer by a hair.
 
 ## Rules that must always hold
 1. A value that my format can represent comes back unchanged, with either rounding and any random bits.
@@ -13,11 +11,19 @@
 5. The same seed gives me the same results, however I batch the work and however many cores run it.
 6. An overflow or a NaN never comes back looking like an ordinary number.
 7. A cell takes two bytes, and a hundred million cell updates take seconds at most.
+8. In my units, every finite cell of a field reads exactly, writing back what I read changes no value, and any other value in range lands on one of its two neighbours.
+9. Nothing between the ends that I asked a fit for overflows when written.
+10. A run that's saved and loaded, at any point, ends with the same bits as one that never stopped.
 
 ## Other rules
 - Every NaN rounds to the bits 0x7fff, so a NaN's sign and payload are lost. A value that rounds to zero keeps its sign.
 - A stochastic rounder uses one draw for each value, even an exact one. A stream depends on its parent's seed and its index, and not on what the parent has drawn. So asking for the same index again repeats its draws, and each step of a model needs its own, as in `rounder.stream(step).stream(piece)`.
 - An operation's result is rounded to F64 before it's rounded to the format. So with nearest rounding, a `nudge` that ends within F64's precision of a tie counts as that tie.
+- A rounder or a field may be copied, and the copy repeats its draws.
+- A fit is refused if the scale or the width that its rule picks has a cell that isn't a double, even where a coarser one would do. Magnitudes that are too far apart for 11 exponent bits are refused for the same reason.
+- An offset of zero is +0, and with it a field keeps the sign of a zero. Its census counts -0 as less than 0.
+- An update's pieces depend only on the field's size, and an empty field has none. The caller's code can't fail, so an update is never left half done.
+- Loading takes any sixteen bits as a cell, including NaNs that rounding never makes.
 - With one exponent bit every finite number is a subnormal, so the format is fixed point between -2 and 2.
 - The demo's cell holds its heat in degrees, which is its temperature while it's frozen, and includes the heat that melted its ice after that.
 - If the format can't hold the soil's heat, as with three exponent bits or fewer, the demo prints no results and exits with 1. Bad options exit with 2.
