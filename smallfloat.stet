@@ -9,6 +9,7 @@ pub module
 must not panic
 
 import cpu/simd512
+import ./fit as fitting
 import ./format as layout
 import ./noise as generator { Noise }
 
@@ -16,6 +17,8 @@ import ./noise as generator { Noise }
 const batch_size = 256
 
 pub type ExponentBits = layout.ExponentBits
+pub type Fit = fitting.Fit
+pub type FitError = fitting.FitError
 pub type Format = layout.Format
 pub type Small = layout.Small
 

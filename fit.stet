@@ -1,0 +1,106 @@
+// How a field's cells stand for values in the caller's units.
+
+import ./format { Format }
+
+// A span's format has two exponent bits, so its numbers are whole counts of a *grain*, which is
+// 1/8192 of the scale. They have every count below `fine_grains`, and even ones to `max_grains`.
+const grain_bits = 13
+const fine_grains = 16_384
+const max_grains = 32_766
+
+// A span is worked out in integers, whose unit is this many bits below its larger end's last bit.
+const spare_bits = 67
+const end_bits = 53 + spare_bits
+
+// A grain of this many bits of that unit holds any span.
+const coarsest_grain = 107
+
+type Units = i128 where -(1 << end_bits) <= it <= 1 << end_bits
+
+// A cell stands for offset + scale × its number, and the scale is a power of two. Every finite
+// cell's value is exactly an F64.
+pub type Fit { pub readonly format: Format, pub readonly offset: F64, pub readonly scale: F64 }
+
+pub type FitError = not_finite | not_increasing | inexact
+
+FitError is Shown {
+  fn text(self) -> LogLine {
+    match self {
+      :not_finite => "a fit's ends must be finite"
+      :not_increasing => "a fit's first end must be below its second"
+      :inexact => "some of the fit's cells wouldn't be exactly doubles"
+    }
+  }
+}
+
+// Spreads the cells almost evenly from low to high, for a quantity such as temperature.
+pub fn Fit.by_span(low: F64, high: F64) -> Fit fails FitError {
+  claim never panics
+
+  check_ends(low, high)
+  unit_power = max(last_bit_power(low), last_bit_power(high)) - spare_bits
+  (first, last) = (in_units(low, unit_power), in_units(high, unit_power))
+  var shift = 0
+  while shift < coarsest_grain and not holds_ends(first, last, 1 << shift) { shift += 1 }
+
+  // An F64 has the odd counts of a grain only below 2^53, and the even ones to twice that.
+  middle = midpoint_in_grains(first, last, 1 << shift)
+  farthest_odd = middle.abs() + if middle % 2 == 0 { fine_grains - 1 } else { max_grains }
+  if farthest_odd >= 1 << 53 { fail :inexact }
+
+  grain_power = unit_power + shift
+  Fit.new(Format.new(2), F64(Int(middle)).ldexp(grain_power), grain_power + grain_bits)
+}
+
+// Returns the lowest finite value.
+pub fn Fit.lowest(self) -> F64 {
+  claim never panics
+
+  @offset - @scale * @format.max_value()
+}
+
+// Returns the highest finite value.
+pub fn Fit.highest(self) -> F64 {
+  claim never panics
+
+  @offset + @scale * @format.max_value()
+}
+
+// Refuses a fit whose steps are finer than an F64's smallest, or whose range is beyond its largest.
+fn Fit.new(format: Format, offset: F64, scale_power: Int) -> Fit fails FitError {
+  fit = Fit { format, offset, scale: F64(1.0).ldexp(scale_power) }
+  if fit.scale * format.smallest_positive() == 0.0 { fail :inexact }
+  if not fit.lowest().is_finite() or not fit.highest().is_finite() { fail :inexact }
+  fit
+}
+
+fn check_ends(first: F64, second: F64) fails FitError {
+  if not first.is_finite() or not second.is_finite() { fail :not_finite }
+  if first >= second { fail :not_increasing }
+}
+
+// A finite F64 is a whole significand of up to 53 bits, times 2 to this power.
+fn last_bit_power(x: F64) -> Int { max(Int((x.bits() >> 52) & 0x7ff), 1) - 1075 }
+
+// Returns an end as a count of 2^unit_power. An end that's too small for that to be exact comes out
+// too large, but still far below the other end's last bit. There only its sign can matter.
+fn in_units(end: F64, unit_power: Int) -> Units {
+  require last_bit_power(end) - spare_bits <= unit_power <= 1024
+
+  significand = i128(end.bits() & 0x7fff_ffff_ffff_ffff) - (i128(last_bit_power(end) + 1074) << 52)
+  size = significand << max(last_bit_power(end) - unit_power, 0)
+  if end < 0.0 { -size } else { size }
+}
+
+fn midpoint_in_grains(first: Units, last: Units, grain: Units) -> i128 {
+  require grain > 0
+
+  (first + last).div_round(2 * grain, :half_even) else panic("a grain is above zero")
+}
+
+fn holds_ends(first: Units, last: Units, grain: Units) -> Bool {
+  require 0 < grain <= 1 << coarsest_grain
+
+  middle = midpoint_in_grains(first, last, grain)
+  (middle - max_grains) * grain <= first and last <= (middle + max_grains) * grain
+}
