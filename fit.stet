@@ -21,13 +21,14 @@ type Units = i128 where -(1 << end_bits) <= it <= 1 << end_bits
 // cell's value is exactly an F64.
 pub type Fit { pub readonly format: Format, pub readonly offset: F64, pub readonly scale: F64 }
 
-pub type FitError = not_finite | not_increasing | inexact
+pub type FitError = not_finite | not_increasing | not_positive | inexact
 
 FitError is Shown {
   fn text(self) -> LogLine {
     match self {
       :not_finite => "a fit's ends must be finite"
       :not_increasing => "a fit's first end must be below its second"
+      :not_positive => "a fit's magnitudes must be above zero"
       :inexact => "some of the fit's cells wouldn't be exactly doubles"
     }
   }
@@ -50,6 +51,28 @@ pub fn Fit.by_span(low: F64, high: F64) -> Fit fails FitError {
 
   grain_power = unit_power + shift
   Fit.new(Format.new(2), F64(Int(middle)).ldexp(grain_power), grain_power + grain_bits)
+}
+
+// Gives every size from least to greatest the same relative precision, for a quantity such as a
+// mixing ratio. Zero and negative values can be stored too.
+pub fn Fit.by_magnitude(least: F64, greatest: F64) -> Fit fails FitError {
+  claim never panics
+
+  check_ends(least, greatest)
+  if least <= 0.0 { fail :not_positive }
+
+  // One exponent bit gives no normal numbers.
+  for exponent_bits in 2..=11 {
+    // The largest scale that leaves `least` normal gives `greatest` the most room too.
+    format = Format.new(exponent_bits)
+    scale_power = top_bit_power(least) - top_bit_power(format.smallest_normal())
+    if greatest.ldexp(-scale_power) <= format.max_value() {
+      return Fit.new(format, 0.0, scale_power)
+    }
+  }
+
+  // A wider exponent would have values that no F64 has.
+  fail :inexact
 }
 
 // Returns the lowest finite value.
@@ -78,6 +101,9 @@ fn check_ends(first: F64, second: F64) fails FitError {
   if not first.is_finite() or not second.is_finite() { fail :not_finite }
   if first >= second { fail :not_increasing }
 }
+
+// Returns the power of the largest power of two that's no more than a positive x.
+fn top_bit_power(x: F64) -> Int { x.frexp().1 - 1 }
 
 // A finite F64 is a whole significand of up to 53 bits, times 2 to this power.
 fn last_bit_power(x: F64) -> Int { max(Int((x.bits() >> 52) & 0x7ff), 1) - 1075 }

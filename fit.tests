@@ -98,3 +98,59 @@ test "a span is accepted right up to where a cell needs a 54th bit" {
     expect Fit.by_span(low, high) fails :inexact
   }
 }
+
+test "magnitudes get the fewest exponent bits, and then the largest scale" {
+  expect parts(Fit.by_magnitude(1e-9, 1e-6)) == (4, 0.0, two_to(-24))
+  expect parts(Fit.by_magnitude(1e-12, 0.01)) == (6, 0.0, two_to(-10))
+  expect parts(Fit.by_magnitude(1.0, 3.0)) == (2, 0.0, 1.0)
+  expect parts(Fit.by_magnitude(1.0, 4.0)) == (3, 0.0, 4.0)
+  expect parts(Fit.by_magnitude(F64.smallest_normal(), 1e308)) == (11, 0.0, 1.0)
+  expect parts(Fit.by_magnitude(two_to(-1061), two_to(-1060))) == (2, 0.0, two_to(-1061))
+}
+
+test "magnitudes are refused with their reason" {
+  expect Fit.by_magnitude(0.0, 1.0) fails :not_positive
+  expect Fit.by_magnitude(-2.0, -1.0) fails :not_positive
+  expect Fit.by_magnitude(2.0, 1.0) fails :not_increasing
+  expect Fit.by_magnitude(1.0, F64.infinity()) fails :not_finite
+  expect Fit.by_magnitude(F64.nan(), 1.0) fails :not_finite
+  expect Fit.by_magnitude(1e-200, 1e200) fails :inexact
+  expect Fit.by_magnitude(two_to(-1062), two_to(-1061)) fails :inexact
+  expect Fit.by_magnitude(5e-324, F64.max_value()) fails :inexact
+}
+
+fn expect_plain_magnitudes(least: F64, greatest: F64) {
+  if not least.is_finite() or not greatest.is_finite() {
+    expect Fit.by_magnitude(least, greatest) fails :not_finite
+  } else if least >= greatest {
+    expect Fit.by_magnitude(least, greatest) fails :not_increasing
+  } else if least <= 0.0 {
+    expect Fit.by_magnitude(least, greatest) fails :not_positive
+  } else if plain_fit.by_magnitude(least, greatest) is some(expected) and expected.is_exact() {
+    expect_same(Fit.by_magnitude(least, greatest), expected)
+  } else {
+    expect Fit.by_magnitude(least, greatest) fails :inexact
+  }
+}
+
+test "any magnitudes get the plain version's fit" (least: F64, greatest: F64) {
+  expect_plain_magnitudes(least, greatest)
+  expect_plain_magnitudes(min(least.abs(), greatest.abs()), max(least.abs(), greatest.abs()))
+}
+
+test "magnitudes at the edge of a width get the plain version's fit" (seed: u64) {
+  var rng = random.new(seed)
+  format = Format.new(rng.between(2, 11))
+  binades = 2.pow(format.exponent_bits) - 2
+  powers = [
+    rng.between(-1074, -1058),
+    rng.between(-1074, 1023),
+    1024 - binades + rng.between(-1, 1),
+  ]
+  power = powers[rng.below(3)]
+  edge = (2.0 - two_to(-format.fraction_bits())).ldexp(power + binades - 1)
+  for least in [two_to(power), two_to(power).nextafter(0.0), (1.0 + rng.float()).ldexp(power)] {
+    expect_plain_magnitudes(least, edge)
+    expect_plain_magnitudes(least, edge.nextafter(F64.infinity()))
+  }
+}

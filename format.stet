@@ -58,6 +58,10 @@ pub fn Format.smallest_positive(self) -> F64 {
   @widen(Small { bits: 1 })
 }
 
+// Returns the smallest value that has all of the format's precision. With one exponent bit there's
+// none, and this is infinite.
+internal fn Format.smallest_normal(self) -> F64 { @widen(Small { bits: 1 << @fraction_bits() }) }
+
 // Returns a number's exact value.
 pub inline fn Format.widen(self, small: Small) -> F64 {
   claim never panics

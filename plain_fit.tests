@@ -63,3 +63,20 @@ pub fn by_span(low: F64, high: F64) -> PlainFit {
     scale_power += 1
   }
 }
+
+// Returns none if no exponent is wide enough.
+pub fn by_magnitude(least: F64, greatest: F64) -> PlainFit? {
+  for exponent_bits in 2..=11 {
+    smallest_normal = u16(2.pow(15 - exponent_bits))
+
+    // The search starts from a scale that's too large for `least` to be normal.
+    start = exactly(least).magnitude.bit_length() - unit_bits + 2.pow(exponent_bits - 1)
+    var fit = PlainFit { exponent_bits, offset: Integer.from_int(0), scale_power: start }
+    while fit.has_in_range(greatest) {
+      if fit.value(smallest_normal).compare(exactly(least)) <= 0 { return fit }
+      fit.scale_power -= 1
+    }
+  }
+
+  none
+}
