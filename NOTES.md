@@ -1,7 +1,7 @@
 # Notes
 
 ## Open questions
-- Should a nearest field write the closer neighbour of the value itself? The ticket has it round (value − offset)/scale as worked in doubles, so rule 4 is read as being about that double, as it is for a nudge. The two differ only within F64's precision of a tie, for a value much nearer zero than the offset is. With the span 0 to 8, 3/4096 − 1e-17 reads 4/4096, though 2/4096 is closer by a hair.
+- Should a nearest field write the closer neighbour of the value itself? The ticket has it round (value − offset)/scale as worked in doubles, so rule 4 is read as being about that double, as it is for a nudge. The two differ only within F64's precision of a tie, for a value much nearer zero than the offset is. With the span 0 to 8, 3/8192 − 1e-17 reads 2/4096, though 1/4096 is closer by a hair.
 
 ## Rules that must always hold
 1. A value that my format can represent comes back unchanged, with either rounding and any random bits.

@@ -1,6 +1,6 @@
 // How a field's cells stand for values in the caller's units.
 
-import ./format { Format }
+import ./format { Format, Small }
 
 // A span's format has two exponent bits, so its numbers are whole counts of a *grain*, which is
 // 1/8192 of the scale. They have every count below `fine_grains`, and even ones to `max_grains`.
@@ -87,6 +87,20 @@ pub fn Fit.highest(self) -> F64 {
   claim never panics
 
   @offset + @scale * @format.max_value()
+}
+
+// Returns the value that a cell stands for. Subtracting the offset's negative is the same as adding
+// it, except that an offset of zero leaves -0 its sign.
+internal inline fn Fit.value_of(self, cell: Small) -> F64 {
+  @scale * @format.widen(cell) - (0.0 - @offset)
+}
+
+// Returns what's rounded to write a value.
+internal inline fn Fit.number_for(self, value: F64) -> F64 { (value - @offset) / @scale }
+
+// Returns what's rounded to nudge a cell.
+internal inline fn Fit.nudged(self, cell: Small, change: F64) -> F64 {
+  @format.widen(cell) + change / @scale
 }
 
 // Refuses a fit whose steps are finer than an F64's smallest, or whose range is beyond its largest.

@@ -1,6 +1,7 @@
 // Values to round. Generated floats would seldom fall in a narrow format's range, or near a tie.
 
 import random
+import ./fit { Fit }
 import ./plain
 
 // Returns the values at the edges of a format and of F64, and then `count` random ones.
@@ -36,4 +37,28 @@ fn around(exponent_bits: Int, magnitude: Int) -> List<F64> {
     x = plain.value(exponent_bits, u16(magnitude)) + progress * plain.step(exponent_bits, magnitude)
     [x.nextafter(0.0), x, x.nextafter(F64.infinity())]
   })
+}
+
+// Fits for ordinary quantities, and at each of F64's limits.
+pub fn fits() -> List<Fit> {
+  [
+    Fit.by_span(180.0, 330.0),
+    Fit.by_span(0.1, 0.7),
+    Fit.by_span(0.0, 8.0),
+    Fit.by_span(-1e9 - 1.0, -1e9),
+    Fit.by_span(-1e308, 1e308),
+    Fit.by_span(1e308, 1.5e308),
+    Fit.by_span(0.0, 2e-319),
+    Fit.by_span(9_007_199_254_704_608.0, 9_007_199_254_744_608.0),
+    Fit.by_magnitude(1e-9, 1e-6),
+    Fit.by_magnitude(1e-12, 0.01),
+    Fit.by_magnitude(1e-315, 1e-305),
+    Fit.by_magnitude(1e-320, 1.0),
+    Fit.by_magnitude(1e154, 1e300),
+  ]
+}
+
+// Returns `values` in a fit's own units.
+pub fn values_for(fit: Fit, seed: u64, count: Size) -> List<F64> {
+  values(fit.format.exponent_bits, seed, count).map(number => fit.offset + fit.scale * number)
 }

@@ -3,8 +3,12 @@
 // A Format says how the bits are divided, and a Rounder makes numbers in that format, by nearest or
 // by stochastic rounding. Stochastic rounding picks one of a value's two neighbours at random, with
 // odds proportional to closeness, so changes that are too small to store survive on average.
+//
+// A Field holds many such numbers, and a Fit lets its caller use them in real units.
 
 pub module
+
+part field
 
 must not panic
 

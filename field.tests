@@ -1,0 +1,134 @@
+import ./plain
+import ./plain_fit { exactly }
+import ./samples
+
+fn kelvin() -> Fit { Fit.by_span(180.0, 330.0) }
+fn Field.values(self) -> List<F64> { List.filled_by(@size(), at => @read(at)) }
+fn bits_of(values: [F64]) -> List<u64> { values.map(value => value.bits()) }
+
+fn nearest_readings(fit: Fit, values: [F64]) -> List<F64> {
+  Field.of(fit, :nearest, values).values()
+}
+
+test "a nearest field reads the closest values in the caller's units" {
+  expect nearest_readings(kelvin(), [288.15, 180.0, 330.0, 255.001953125, 255.005859375])
+    == [288.1484375, 180.0, 330.0, 255.0, 255.0078125]
+  expect nearest_readings(kelvin(), [400.0, 100.0]) == [F64.infinity(), -F64.infinity()]
+  expect nearest_readings(kelvin(), [F64.nan()])[0].is_nan()
+  expect nearest_readings(Fit.by_span(50_000.0, 110_000.0), [101_325.0, 101_327.0, 85_000.4])
+    == [101_324.0, 101_328.0, 85_000.0]
+  expect nearest_readings(Fit.by_magnitude(1e-9, 1e-6), [2e-8]) == [F64(2749.0).ldexp(-37)]
+}
+
+test "a nearest field rounds the difference from its offset as an F64" {
+  expect nearest_readings(Fit.by_span(0.0, 8.0), [3.0 / 8192.0 - 1e-17]) == [2.0 / 4096.0]
+}
+
+test "with no offset, a zero keeps its sign" {
+  fit = each(Fit.by_span(-1.0, 1.0), Fit.by_magnitude(1.0, 3.0))
+  expect bits_of(nearest_readings(fit, [0.0, -0.0, 1e-30, -1e-30]))
+    == bits_of([0.0, -0.0, 0.0, -0.0])
+}
+
+test "a seeded field draws once for each cell that it fills or nudges" {
+  var field = Field.filled(kelvin(), :seeded(42), 5, 288.15)
+  expect field.values() == List.filled(5, 288.1484375)
+  for at in 0..5 { field.nudge(at, 0.002) }
+  expect field.values() == [288.1484375, 288.15234375, 288.1484375, 288.1484375, 288.15234375]
+}
+
+test "single calls round what the ticket's formulas give, with the seed's draws" (seed: u64) {
+  fit = each(samples.fits())
+  rounding = each(Rounding.nearest, Rounding.seeded(seed))
+  width = fit.format.exponent_bits
+  values = samples.values_for(fit, seed, 10)
+  var noise = Noise.new(seed)
+  var field = Field.of(fit, rounding, values)
+
+  for at, value in values {
+    expected = plain_rounding(width, rounding, edit noise, (value - fit.offset) / fit.scale)
+    expect field.cells[at].bits == expected
+  }
+
+  for at, value in values.reversed() {
+    sum = plain.value(width, field.cells[at].bits) + (value - fit.offset) / 7.0 / fit.scale
+    field.nudge(at, (value - fit.offset) / 7.0)
+    expect field.cells[at].bits == plain_rounding(width, rounding, edit noise, sum)
+
+    field.write(at, value)
+    expected = plain_rounding(width, rounding, edit noise, (value - fit.offset) / fit.scale)
+    expect field.cells[at].bits == expected
+  }
+}
+
+fn plain_rounding(width: Int, rounding: Rounding, edit noise: Noise, number: F64) -> u16 {
+  match rounding {
+    :nearest => plain.nearest(width, number)
+    :seeded(_) => plain.with_noise(width, number, noise.next())
+  }
+}
+
+// Returns a field with each of a fit's finite cells, from the lowest to the highest.
+fn every_finite_cell(fit: Fit, rounding: Rounding) -> Field {
+  count = plain.infinity(fit.format.exponent_bits)
+  cells = List.filled_by(2 * count, at => {
+    Small { bits: u16(if at < count { 0x8000 + count - 1 - at } else { at - count }) }
+  })
+
+  Field { ..Field.of(fit, rounding, []), cells }
+}
+
+test "every finite cell reads exactly" {
+  set_time_limit(120s)
+  fit = each(samples.fits())
+  width = fit.format.exponent_bits
+  model = plain_fit.PlainFit {
+    exponent_bits: width,
+    offset: exactly(fit.offset),
+    scale_power: fit.scale.frexp().1 - 1,
+  }
+
+  field = every_finite_cell(fit, :nearest)
+  expect field.read(0) == fit.lowest() and field.read(field.size() - 1) == fit.highest()
+  for at, cell in field.cells { expect exactly(field.read(at)) == model.value(cell.bits) }
+}
+
+test "a value that was read is written back unchanged, and one between two lands on either" {
+  var field = every_finite_cell(each(samples.fits()), each(Rounding.nearest, Rounding.seeded(1)))
+  values = field.values()
+  for at in 1..values.size {
+    (below, above) = (values[at - 1], values[at])
+    field.write(0, below)
+    field.write(1, above)
+    expect field.read(0) == below and field.read(1) == above
+
+    for between in [below.nextafter(above), below + (above - below) / 2.0, above.nextafter(below)] {
+      field.write(0, between)
+      expect field.read(0) == below or field.read(0) == above
+    }
+  }
+}
+
+test "nothing between the ends that were asked for overflows" (a: F64, b: F64, share: u16) {
+  (low, high) = each((min(a, b), max(a, b)), (min(a.abs(), b.abs()), max(a.abs(), b.abs())))
+  is_span = each(true, false)
+  fit = (if is_span { Fit.by_span(low, high) } else { Fit.by_magnitude(low, high) }) catch _ {
+    return
+  }
+
+  part = F64(share) / 65_536.0
+  for value in [low, (low * part + high * (1.0 - part)).clamp(low, high), high] {
+    // The largest noise rounds outward whenever any can.
+    expect fit.value_of(fit.format.round_with_noise(fit.number_for(value), 0xffff_ffff)).is_finite()
+    expect nearest_readings(fit, [value])[0].is_finite()
+  }
+}
+
+test "a copy of a field repeats its draws" (seed: u64) {
+  var field = Field.filled(kelvin(), :seeded(seed), 65, 288.15)
+  var twin = copy field
+  for at in 0..65 { field.nudge(at, 0.002) }
+  expect twin.values() != field.values()
+  for at in 0..65 { twin.nudge(at, 0.002) }
+  expect twin.values() == field.values()
+}
