@@ -15,7 +15,7 @@ pub fn Field.of(fit: Fit, rounding: Rounding, values: [F64]) -> Field {
   claim never panics
 
   var field = Field.blank(fit, rounding, values.size)
-  for at, value in values { field.write(at, value) }
+  field.write_run(0, values)
   field
 }
 
@@ -24,7 +24,11 @@ pub fn Field.filled(fit: Fit, rounding: Rounding, count: Size, value: F64) -> Fi
   claim never panics
 
   var field = Field.blank(fit, rounding, count)
-  for at in 0..count { field.write(at, value) }
+  batch = [value; batch_size]
+  for start in 0..count by batch_size {
+    field.write_run(start, batch[..min(batch_size, count - start)])
+  }
+
   field
 }
 
@@ -68,4 +72,61 @@ pub fn Field.nudge(edit self, at: Int, change: F64) {
   claim never panics
 
   @cells[at] = @rounder.round(@fit.nudged(@cells[at], change))
+}
+
+// The calls on runs give the same results as single calls on each cell from `start`, in turn, and
+// are several times faster.
+
+pub fn Field.read_run(self, start: Int, edit values: [F64]) {
+  require 0 <= start <= @size() - values.size
+
+  claim never allocates
+  claim never panics
+
+  read_cells(@fit, @cells[start..start + values.size], edit values)
+}
+
+pub fn Field.write_run(edit self, start: Int, values: [F64]) {
+  require 0 <= start <= @size() - values.size
+
+  claim never allocates
+  claim never panics
+
+  write_cells(@fit, edit @rounder, values, edit @cells[start..start + values.size])
+}
+
+pub fn Field.nudge_run(edit self, start: Int, changes: [F64]) {
+  require 0 <= start <= @size() - changes.size
+
+  claim never allocates
+  claim never panics
+
+  nudge_cells(@fit, edit @rounder, edit @cells[start..start + changes.size], changes)
+}
+
+simd fn read_cells(fit: Fit, cells: [Small], edit values: [F64]) {
+  require cells.size == values.size
+
+  simd512.enable()
+  for at, cell in cells { values[at] = fit.value_of(cell) }
+}
+
+simd fn write_cells(fit: Fit, edit rounder: Rounder, values: [F64], edit cells: [Small]) {
+  require cells.size == values.size
+
+  simd512.enable()
+  rounder.round_converted(values, edit cells, value => fit.number_for(value))
+}
+
+simd fn nudge_cells(fit: Fit, edit rounder: Rounder, edit cells: [Small], changes: [F64]) {
+  require cells.size == changes.size
+
+  simd512.enable()
+  var sums = [0.0; batch_size]
+  for start in 0..cells.size by batch_size {
+    size = min(batch_size, cells.size - start)
+    edit batch = cells[start..start + size]
+    for at, change in changes[start..start + size] { sums[at] = fit.nudged(batch[at], change) }
+    rounder.round_all(sums[..size], edit batch)
+  }
 }

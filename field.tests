@@ -1,6 +1,6 @@
 import ./plain
 import ./plain_fit { exactly }
-import ./samples
+import ./samples { Cuts, pieces }
 
 fn kelvin() -> Fit { Fit.by_span(180.0, 330.0) }
 fn Field.values(self) -> List<F64> { List.filled_by(@size(), at => @read(at)) }
@@ -131,4 +131,51 @@ test "a copy of a field repeats its draws" (seed: u64) {
   expect twin.values() != field.values()
   for at in 0..65 { twin.nudge(at, 0.002) }
   expect twin.values() == field.values()
+}
+
+test "runs get the results of single calls, however they're cut" (seed: u64, cuts: Cuts) {
+  fits = samples.fits()
+  fit = fits[Int(seed % u64(fits.size))]
+  values = samples.values_for(fit, seed, 400)
+  changes = values.reversed().map(value => (value - fit.offset) / 7.0)
+  var bulk = Field.filled(fit, each(Rounding.nearest, Rounding.seeded(seed)), values.size, 0.0)
+  var single = copy bulk
+
+  for (start, end) in pieces(values.size, cuts) { bulk.write_run(start, values[start..end]) }
+  for at, value in values { single.write(at, value) }
+  expect bulk == single
+
+  for (start, end) in pieces(values.size, cuts) { bulk.nudge_run(start, changes[start..end]) }
+  for at, change in changes { single.nudge(at, change) }
+  expect bulk == single
+
+  var found = List.filled(values.size, 0.0)
+  for (start, end) in pieces(values.size, cuts) { bulk.read_run(start, edit found[start..end]) }
+  expect bits_of(found) == bits_of(single.values())
+}
+
+test "filling a field is the same as making it from that many values" (seed: u64) {
+  count = each(0, 1, 255, 256, 257, 1000)
+  expect Field.filled(kelvin(), :seeded(seed), count, 288.15)
+    == Field.of(kelvin(), :seeded(seed), List.filled(count, 288.15))
+}
+
+// Nudges 1,000 cells 10,000 times, and returns how far each has risen.
+fn rises(fit: Fit, rounding: Rounding, start: F64, change: F64) -> List<F64> {
+  var field = Field.filled(fit, rounding, 1000, start)
+  changes = List.filled(1000, change)
+  for _ in 0..10_000 { field.nudge_run(0, changes) }
+  field.values().map(value => value - start)
+}
+
+test "small changes stall in a nearest field, and survive in a seeded one" {
+  set_time_limit(120s)
+  expect rises(kelvin(), :nearest, 288.0, 0.0001).all(rise => rise == 0.0)
+  expect (rises(kelvin(), :seeded(42), 288.0, 0.0001).sum() / 1000.0 - 1.0).abs() <= 0.01
+}
+
+test "a change survives that an F64 would lose beside the cell's value" {
+  set_time_limit(120s)
+  mean = rises(Fit.by_span(1e9, 1e9 + 1.0), :seeded(42), 1e9 + 0.5, 1e-8).sum() / 1000.0
+  expect (mean - 0.0001).abs() <= 0.00001
 }

@@ -19,7 +19,12 @@ type Units = i128 where -(1 << end_bits) <= it <= 1 << end_bits
 
 // A cell stands for offset + scale × its number, and the scale is a power of two. Every finite
 // cell's value is exactly an F64.
-pub type Fit { pub readonly format: Format, pub readonly offset: F64, pub readonly scale: F64 }
+pub type Fit {
+  pub readonly format: Format,
+  pub readonly offset: F64,
+  pub readonly scale: F64,
+  inverse: (F64, F64),
+}
 
 pub type FitError = not_finite | not_increasing | not_positive | inexact
 
@@ -96,17 +101,23 @@ internal inline fn Fit.value_of(self, cell: Small) -> F64 {
 }
 
 // Returns what's rounded to write a value.
-internal inline fn Fit.number_for(self, value: F64) -> F64 { (value - @offset) / @scale }
+internal inline fn Fit.number_for(self, value: F64) -> F64 { @in_scales(value - @offset) }
 
 // Returns what's rounded to nudge a cell.
 internal inline fn Fit.nudged(self, cell: Small, change: F64) -> F64 {
-  @format.widen(cell) + change / @scale
+  @format.widen(cell) + @in_scales(change)
 }
+
+// Returns exactly `amount / scale`, without a division's cost. The inverse of the smallest scales
+// is too large for an F64, so it's kept as two factors. The second is 1 for any other scale.
+inline fn Fit.in_scales(self, amount: F64) -> F64 { amount * @inverse.0 * @inverse.1 }
 
 // Refuses a fit whose steps are finer than an F64's smallest, or whose range is beyond its largest.
 fn Fit.new(format: Format, offset: F64, scale_power: Int) -> Fit fails FitError {
-  fit = Fit { format, offset, scale: F64(1.0).ldexp(scale_power) }
-  if fit.scale * format.smallest_positive() == 0.0 { fail :inexact }
+  scale = F64(1.0).ldexp(scale_power)
+  normal = max(scale, F64.smallest_normal())
+  fit = Fit { format, offset, scale, inverse: (1.0 / normal, normal / scale) }
+  if scale * format.smallest_positive() == 0.0 { fail :inexact }
   if not fit.lowest().is_finite() or not fit.highest().is_finite() { fail :inexact }
   fit
 }

@@ -62,3 +62,17 @@ pub fn fits() -> List<Fit> {
 pub fn values_for(fit: Fit, seed: u64, count: Size) -> List<F64> {
   values(fit.format.exponent_bits, seed, count).map(number => fit.offset + fit.scale * number)
 }
+
+pub type Cuts = List<u16> where it.size <= 8
+
+// Splits `0..size` into pieces of any size from 0 to over two batches, and then the rest.
+pub fn pieces(size: Size, cuts: Cuts) -> List<(Int, Int)> {
+  var found = List<(Int, Int)>(), start = 0
+  for cut in cuts {
+    end = min(start + Int(cut) % 600, size)
+    found.push((start, end))
+    start = end
+  }
+
+  found + [(start, size)]
+}

@@ -99,6 +99,21 @@ pub simd fn Rounder.round_all(edit self, values: [F64], edit smalls: [Small]) {
   claim never panics
 
   simd512.enable()
+  @round_converted(values, edit smalls, x => x)
+}
+
+// Converts each value as it's rounded. A pass of its own would double the time of a short slice.
+inline fn Rounder.round_converted(
+  edit self,
+  values: [F64],
+  edit smalls: [Small],
+  convert: pure fn(F64) -> F64,
+) {
+  require values.size == smalls.size
+
+  claim every at, x in values { smalls[at] == (old self).after(at).peek(convert(x)) }
+  claim self == (old self).after(values.size)
+
   format = @format
   if edit @noise is some(noise) {
     var draws = [u32(0); batch_size]
@@ -106,7 +121,7 @@ pub simd fn Rounder.round_all(edit self, values: [F64], edit smalls: [Small]) {
     for start in 0..values.size by batch_size {
       invariant noise == first.after(start)
       invariant every at in 0..start {
-        smalls[at] == format.round_with_noise(values[at], first.after(at).peek())
+        smalls[at] == format.round_with_noise(convert(values[at]), first.after(at).peek())
       }
 
       size = min(batch_size, values.size - start)
@@ -117,10 +132,12 @@ pub simd fn Rounder.round_all(edit self, values: [F64], edit smalls: [Small]) {
       }
 
       edit batch = smalls[start..start + size]
-      for at, x in values[start..start + size] { batch[at] = format.round_with_noise(x, draws[at]) }
+      for at, x in values[start..start + size] {
+        batch[at] = format.round_with_noise(convert(x), draws[at])
+      }
     }
   } else {
-    for at, x in values { smalls[at] = format.round_nearest(x) }
+    for at, x in values { smalls[at] = format.round_nearest(convert(x)) }
   }
 }
 

@@ -1,6 +1,6 @@
 import half { F16, F16Pair }
 import ./plain
-import ./samples
+import ./samples { Cuts, pieces }
 
 fn roundings(take rounder: Rounder, values: [F64]) -> List<Small> {
   var found = List<Small>()
@@ -123,20 +123,6 @@ test "small increments stall with nearest rounding, and survive with stochastic"
   // That takes about 640 steps of 1/64, so the standard deviation is 0.4.
   expect half.widen(stalled) == 20.0
   expect (half.widen(moving) - 30.0).abs() < 1.2
-}
-
-type Cuts = List<u16> where it.size <= 8
-
-// Splits `0..size` into pieces of any size from 0 to over two batches, and then the rest.
-fn pieces(size: Size, cuts: Cuts) -> List<(Int, Int)> {
-  var found = List<(Int, Int)>(), start = 0
-  for cut in cuts {
-    end = min(start + Int(cut) % 600, size)
-    found.push((start, end))
-    start = end
-  }
-
-  found + [(start, size)]
 }
 
 test "slices get the same results however they're cut" (

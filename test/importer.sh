@@ -16,7 +16,7 @@ printf '20.0\n21.0\n' | cmp - printed
 
 # The package's own `never allocates` isn't checked for an importer, so this program claims it too.
 cat > update.stet <<'END'
-import local/smallfloat { Format, Rounder, Small }
+import local/smallfloat { Field, Fit, Format, Rounder, Small }
 
 fn update(edit rounder: Rounder, edit cells: [Small], edit values: [F64]) {
   require cells.size == values.size
@@ -29,10 +29,23 @@ fn update(edit rounder: Rounder, edit cells: [Small], edit values: [F64]) {
   rounder.nudge_all(edit cells, values)
 }
 
+fn update_field(edit field: Field, edit values: [F64]) {
+  require values.size <= field.size()
+
+  claim never allocates
+  claim never panics
+
+  field.read_run(0, edit values)
+  field.write_run(0, values)
+  field.nudge_run(0, values)
+}
+
 fn main() {
   var rounder = Rounder.stochastic(Format.new(5), 1)
   var cells = List.filled(1000, rounder.round(1.0)), values = List.filled(1000, 0.0)
   update(edit rounder, edit cells, edit values)
+  var field = Field.of(Fit.by_span(0.0, 2.0), :seeded(1), values)
+  update_field(edit field, edit values)
 }
 END
 stet prove update.stet
