@@ -10,6 +10,9 @@ pub type Rounding = nearest | seeded(u64)
 pub type Field { pub readonly fit: Fit, rounder: Rounder, cells: List<Small> }
   claim @rounder.format == @fit.format
 
+// `least` and `greatest` are of the finite values, and are none if there aren't any.
+pub data Census { nans: Size, infinities: Size, least: F64?, greatest: F64? }
+
 // Makes a field with a cell for each value.
 pub fn Field.of(fit: Fit, rounding: Rounding, values: [F64]) -> Field {
   claim never panics
@@ -102,6 +105,30 @@ pub fn Field.nudge_run(edit self, start: Int, changes: [F64]) {
   claim never panics
 
   nudge_cells(@fit, edit @rounder, edit @cells[start..start + changes.size], changes)
+}
+
+// Shows whether a run has gone wrong, and how much of its fit's range it's using.
+pub fn Field.census(self) -> Census {
+  claim never panics
+
+  var nans: Size = 0, infinities: Size = 0, least = F64.infinity(), greatest = -F64.infinity()
+  for cell in @cells {
+    value = @fit.value_of(cell)
+    if value.is_finite() {
+      least = min(least, value)
+      greatest = max(greatest, value)
+    } else if value.is_nan() {
+      nans += 1
+    } else {
+      infinities += 1
+    }
+  }
+
+  if least > greatest {
+    return Census { nans, infinities, least: none, greatest: none }
+  }
+
+  Census { nans, infinities, least, greatest }
 }
 
 simd fn read_cells(fit: Fit, cells: [Small], edit values: [F64]) {

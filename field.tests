@@ -179,3 +179,32 @@ test "a change survives that an F64 would lose beside the cell's value" {
   mean = rises(Fit.by_span(1e9, 1e9 + 1.0), :seeded(42), 1e9 + 0.5, 1e-8).sum() / 1000.0
   expect (mean - 0.0001).abs() <= 0.00001
 }
+
+test "a census counts the NaNs and infinities, and finds the ends of the rest" {
+  values = [288.15, 180.0, 330.0, 255.001953125, 255.005859375, 400.0, 100.0, F64.nan()]
+  expect Field.of(kelvin(), :nearest, values).census()
+    == Census { nans: 1, infinities: 2, least: 180.0, greatest: 330.0 }
+  expect Field.of(kelvin(), :nearest, values[5..]).census()
+    == Census { nans: 1, infinities: 2, least: none, greatest: none }
+  expect Field.of(kelvin(), :nearest, [200.0]).census()
+    == Census { nans: 0, infinities: 0, least: 200.0, greatest: 200.0 }
+  expect Field.of(kelvin(), :nearest, []).census()
+    == Census { nans: 0, infinities: 0, least: none, greatest: none }
+}
+
+test "a census counts -0 as less than 0" {
+  census = Field.of(Fit.by_span(-1.0, 1.0), :nearest, each([0.0, -0.0], [-0.0, 0.0])).census()
+  expect bits_of([census.least else 1.0, census.greatest else 1.0]) == bits_of([-0.0, 0.0])
+}
+
+test "a census agrees with reading each cell" (cells: List<Small>) {
+  field = Field { ..Field.of(each(samples.fits()), :nearest, []), cells }
+  values = field.values()
+  finite = values.filter(value => value.is_finite())
+  expect field.census() == Census {
+    nans: values.count(value => value.is_nan()),
+    infinities: values.count(value => value.abs() == F64.infinity()),
+    least: finite.min(),
+    greatest: finite.max(),
+  }
+}
