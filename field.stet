@@ -2,6 +2,10 @@
 
 part of smallfloat
 
+// How many cells an update holds as F64s on each core. It's fixed, so that code which looks at a
+// whole piece gets the same results on any machine.
+const piece_size = 1024
+
 // A seeded field rounds stochastically, with the draws of a rounder that has its seed.
 pub type Rounding = nearest | seeded(u64)
 
@@ -105,6 +109,21 @@ pub fn Field.nudge_run(edit self, start: Int, changes: [F64]) {
   claim never panics
 
   nudge_cells(@fit, edit @rounder, edit @cells[start..start + changes.size], changes)
+}
+
+// Calls `change(start, edit values)` for each piece of the field, on all cores, and writes back the
+// values that it leaves. The cells and the draws end as if each cell had been written in turn.
+pub fn Field.update(edit self, change: pure fn(Int, edit [F64])) {
+  (fit, first) = (@fit, @rounder)
+  @cells.parallel_chunks(piece_size, (start, edit cells) => {
+    var scratch = [0.0; piece_size], rounder = first.skipped(start)
+    edit values = scratch[..cells.size]
+    read_cells(fit, cells, edit values)
+    change(start, edit values)
+    write_cells(fit, edit rounder, values, edit cells)
+  })
+
+  @rounder = first.skipped(@cells.size)
 }
 
 // Shows whether a run has gone wrong, and how much of its fit's range it's using.

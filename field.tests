@@ -208,3 +208,34 @@ test "a census agrees with reading each cell" (cells: List<Small>) {
     greatest: finite.max(),
   }
 }
+
+fn add_by_position(start: Int, edit values: [F64]) {
+  for at, edit value in values { value += F64(start + at) * 1e-7 }
+}
+
+fn Field.add_by_position_singly(edit self) {
+  for at in 0..@size() { @write(at, @read(at) + F64(at) * 1e-7) }
+}
+
+test "an update ends as writing each cell in turn does" {
+  count = each(0, 1, piece_size - 1, piece_size, piece_size + 1, 100_001)
+  var updated = Field.filled(kelvin(), each(Rounding.nearest, Rounding.seeded(7)), count, 288.15)
+  var single = copy updated
+  for _ in 0..3 {
+    updated.update(add_by_position)
+    single.add_by_position_singly()
+    expect updated == single
+  }
+}
+
+test "an update that leaves its values changes none, and still uses its draws" (seed: u64) {
+  fits = samples.fits()
+  fit = fits[Int(seed % u64(fits.size))]
+  var updated = Field.of(fit, :seeded(seed), samples.values_for(fit, seed, 600))
+  var rewritten = copy updated
+  before = updated.values()
+  updated.update((_, edit _) => {})
+  rewritten.write_run(0, before)
+  expect bits_of(updated.values()) == bits_of(before)
+  expect updated == rewritten
+}

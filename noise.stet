@@ -51,6 +51,14 @@ pub inline fn Noise.next(edit self) -> u32 {
   u32.wrap(half)
 }
 
+// Returns the generator after this many more draws, without making them.
+pub fn Noise.skipped(self, count: Size) -> Noise {
+  claim result == @after(count)
+
+  halves = count + if @is_half_used { 1 } else { 0 }
+  Noise { ..self, state: @state +% u64(halves / 2) *% gamma, is_half_used: halves % 2 == 1 }
+}
+
 // Gives the same draws as calling `next` for each item.
 pub inline fn Noise.fill(edit self, edit draws: [u32]) {
   claim every at in 0..draws.size { draws[at] == (old self).after(at).peek() }

@@ -82,6 +82,12 @@ test "filling gives the single draws from any state" (start: Noise, count: u8) {
   expect bulk == single
 }
 
+test "skipping leaves the generator as drawing does" (start: Noise, count: u8) {
+  var single = copy start
+  for _ in 0..Int(count) { _ = single.next() }
+  expect start.skipped(count) == single
+}
+
 // A count of the draws would wrap here, and `fill` and `next` once disagreed about what came next.
 test "filling gives the single draws across the 2^64th" {
   var bulk = Noise { key: 1, state: 1 +% 0x7fff_ffff_ffff_ffff *% gamma, is_half_used: false }

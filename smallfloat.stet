@@ -65,6 +65,12 @@ pub spec fn Rounder.after(self, count: Int) -> Rounder {
   Rounder { ..self, noise: noise.after(count) }
 }
 
+fn Rounder.skipped(self, count: Size) -> Rounder {
+  claim result == @after(count)
+
+  Rounder { format: @format, noise: @noise.map(noise => noise.skipped(count)) }
+}
+
 // Work can be cut into batches anywhere.
 pub proof fn roundings_add_up(rounder: Rounder, first: Int, second: Int) {
   require first >= 0, second >= 0
