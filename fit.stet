@@ -1,6 +1,6 @@
 // How a field's cells stand for values in the caller's units.
 
-import ./format { Format, Small }
+import ./format { ExponentBits, Format, Small }
 
 // A span's format has two exponent bits, so its numbers are whole counts of a *grain*, which is
 // 1/8192 of the scale. They have every count below `fine_grains`, and even ones to `max_grains`.
@@ -78,6 +78,23 @@ pub fn Fit.by_magnitude(least: F64, greatest: F64) -> Fit fails FitError {
 
   // A wider exponent would have values that no F64 has.
   fail :inexact
+}
+
+// Returns the fit with these parts, or none if neither way could give it. Any fit that they can
+// give is the one for its own ends, so this asks for that one and compares.
+internal fn Fit.from_parts(exponent_bits: Int, offset: F64, scale: F64) -> Fit? {
+  format = Format.new(try ExponentBits.of(exponent_bits))
+  reach = scale * format.max_value()
+  fit = (if exponent_bits == 2 {
+    Fit.by_span(offset - reach, offset + reach)
+  } else {
+    Fit.by_magnitude(scale * format.smallest_normal(), reach)
+  }) catch _ {
+    return none
+  }
+
+  is_same = fit.format == format and fit.offset.bits() == offset.bits() and fit.scale == scale
+  if is_same { fit } else { none }
 }
 
 // Returns the lowest finite value.

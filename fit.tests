@@ -44,6 +44,9 @@ fn expect_same(fit: Fit, expected: PlainFit) {
   expect exactly(fit.offset) == expected.offset and fit.offset.bits() != F64(-0.0).bits()
   expect exactly(fit.scale) == plain_fit.power_of_two(expected.scale_power)
   expect exactly(fit.lowest()) == expected.lowest() and exactly(fit.highest()) == expected.highest()
+
+  // Or else a field with this fit couldn't be loaded.
+  expect Fit.from_parts(fit.format.exponent_bits, fit.offset, fit.scale) == fit
 }
 
 fn expect_plain_span(low: F64, high: F64) {

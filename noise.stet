@@ -8,8 +8,8 @@ part proofs/noise
 // SplitMix64's increment, which is 2^64 divided by the golden ratio.
 const gamma: u64 = 0x9e37_79b9_7f4a_7c15
 
-// The state is SplitMix64's, after the words that have been used up.
-pub type Noise { key: u64, state: u64, is_half_used: Bool }
+// The state is SplitMix64's, after the words that have been used up. A saved field holds these.
+pub data Noise { key: u64, state: u64, is_half_used: Bool }
 
 // The seed is scrambled, so that seeds which are related don't give overlapping sequences.
 pub fn Noise.new(seed: u64) -> Noise {

@@ -8,10 +8,11 @@
 
 pub module
 
-part field
+part field, saving
 
 must not panic
 
+import crc
 import cpu/simd512
 import ./fit as fitting
 import ./format as layout
