@@ -1,0 +1,24 @@
+#!/bin/sh
+# Runs fields in an optimized build, since `stet test` has no threads and no vector instructions.
+set -e
+
+work=$(mktemp -d)
+trap 'rm -r "$work"' EXIT
+stet build test/programs/warming.stet -o "$work/wide"
+stet build test/programs/warming.stet --no-avx512 -o "$work/narrow"
+
+# An update saves to the same bytes as single writes do, on any cores and with either width of vector.
+"$work/wide" --way singly --cells 100001 > "$work/expected"
+[ "$(wc -c < "$work/expected")" -eq 200054 ]
+for program in wide narrow; do
+  for cores in 1 4; do
+    for way in updated resumed; do
+      STET_CORES=$cores "$work/$program" --way $way --cells 100001 | cmp - "$work/expected"
+    done
+  done
+done
+
+# A hundred million cells are updated, saved and resumed in seconds.
+timeout 60 "$work/wide" --way updated --cells 100000000 | cksum > "$work/steady"
+timeout 60 "$work/wide" --way resumed --cells 100000000 | cksum | cmp - "$work/steady"
+grep -q ' 200000052$' "$work/steady"
