@@ -209,7 +209,7 @@ test "a census agrees with reading each cell" (cells: List<Small>) {
   }
 }
 
-fn add_by_position(start: Int, edit values: [F64]) {
+fn add_by_position(start: Size, edit values: [F64]) {
   for at, edit value in values { value += F64(start + at) * 1e-7 }
 }
 

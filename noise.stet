@@ -55,6 +55,7 @@ pub inline fn Noise.next(edit self) -> u32 {
 pub fn Noise.skipped(self, count: Size) -> Noise {
   claim result == @after(count)
 
+  proof draws_step_by_gamma(self, count)
   halves = count + if @is_half_used { 1 } else { 0 }
   Noise { ..self, state: @state +% u64(halves / 2) *% gamma, is_half_used: halves % 2 == 1 }
 }

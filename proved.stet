@@ -6,7 +6,7 @@ import ./format as layout { Format, Small }
 import ./proofs/neighbours
 import ./proofs/order
 import ./noise as generator { Noise }
-import ./smallfloat { Rounder }
+import ./smallfloat { Field, Rounder }
 
 // A number widens to its exact value, with its own sign. Infinities and NaNs stay what they are.
 pub proof fn widening_is_exact(format: Format, small: Small) {
@@ -196,4 +196,13 @@ pub proof fn stochastic_rounders_use_their_draws(
 pub proof fn a_small_is_sixteen_bits(a: Small, b: Small) {
   claim 0 <= a.bits < 1 << 16
   claim identical(a, b) == (a.bits == b.bits)
+}
+
+// Whatever values an update's code leaves, the field ends as if each had been written in turn.
+pub fn updates_write_in_turn(edit field: Field, values: [F64]) {
+  require values.size == field.size()
+
+  claim field.has_written(old field, 0, values)
+
+  field.update((start, edit piece) => piece.copy_from(values[start..start + piece.size]))
 }

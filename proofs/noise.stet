@@ -12,6 +12,19 @@ pub proof fn draws_add_up(noise: Noise, first: Int, second: Int) {
   if second > 0 { draws_add_up(noise, first, second - 1) }
 }
 
+proof fn draws_step_by_gamma(noise: Noise, count: Size) {
+  decreases count
+
+  spec halves = count + if noise.is_half_used { 1 } else { 0 }
+  claim noise.after(count) == Noise {
+    ..noise,
+    state: noise.state +% u64(halves / 2) *% gamma,
+    is_half_used: halves % 2 == 1,
+  }
+
+  if count > 0 { draws_step_by_gamma(noise, count - 1) }
+}
+
 // Each of `scramble`'s steps can be undone.
 proof fn shifts_undo(n: u64) {
   spec (by_30, by_27, by_31) = (n ^ (n >> 30), n ^ (n >> 27), n ^ (n >> 31))

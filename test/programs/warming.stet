@@ -28,6 +28,6 @@ fn main() -> u8 {
   0
 }
 
-fn warm(start: Int, edit values: [F64]) {
+fn warm(start: Size, edit values: [F64]) {
   for at, edit value in values { value += F64(start + at) * 1e-7 }
 }
