@@ -97,6 +97,11 @@ internal fn Fit.from_parts(exponent_bits: Int, offset: F64, scale: F64) -> Fit? 
   if is_same { fit } else { none }
 }
 
+// This is true of every fit, but that's only tested.
+pub spec fn Fit.is_found_from_parts(self) -> Bool {
+  identical(Fit.from_parts(@format.exponent_bits, @offset, @scale), some(self))
+}
+
 // Returns the lowest finite value.
 pub fn Fit.lowest(self) -> F64 {
   claim never panics

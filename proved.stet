@@ -1,6 +1,7 @@
 // The package's rules, for every format and every F64. The lines after each law's claims are only
 // hints to the prover, and cite the lemmas in proofs/.
 
+import crc
 import ./exact
 import ./format as layout { Format, Small }
 import ./proofs/neighbours
@@ -205,4 +206,40 @@ pub fn updates_write_in_turn(edit field: Field, values: [F64]) {
   claim field.has_written(old field, 0, values)
 
   field.update((start, edit piece) => piece.copy_from(values[start..start + piece.size]))
+}
+
+// A saved field loads as the very same field, so whatever is done next gives the same bits.
+pub fn saved_fields_load_unchanged(field: Field) -> Field {
+  proved require field.fit.is_found_from_parts()
+
+  claim succeeds and identical(result, field)
+
+  Field.load(field.save())
+}
+
+fn is_refused(bytes: [u8]) -> Bool {
+  _ = Field.load(bytes) catch _ { return true }
+  false
+}
+
+// Saved bytes are refused if any one of them is changed.
+pub proof fn changed_bytes_are_refused(field: Field, bytes: [u8], at: Int, byte: u8) {
+  require field.is_saved_as(bytes), 0 <= at < bytes.size, byte != bytes[at]
+
+  spec changed = bytes.with_item_at(at, byte)
+  claim is_refused(changed)
+
+  spec end = bytes.size - 4
+  if at < end {
+    crc.crc32_shows_change(0, bytes[..end], at, byte)
+    prove changed[..end] == bytes[..end].with_item_at(at, byte)
+  }
+}
+
+// They're also refused if they're cut short anywhere, or if anything follows them.
+pub proof fn other_lengths_are_refused(field: Field, bytes: [u8], size: Size) {
+  require size < bytes.size
+
+  claim if field.is_saved_as(bytes) { is_refused(bytes[..size]) }
+  claim if field.is_saved_as(bytes[..size]) { is_refused(bytes) }
 }

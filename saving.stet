@@ -34,30 +34,77 @@ LoadError is Shown {
 // What's saved for a nearest field, in place of a generator.
 const no_noise = Noise { key: 0, state: 0, is_half_used: false }
 
+// The bytes have a signature, a version, the cells that they count and a checksum to match.
+pub spec fn is_whole(bytes: [u8]) -> Bool {
+  end = bytes.size - checksum_size
+  end >= header_size
+    and bytes.load_le32(0) == signature
+    and bytes[4] == layout_version
+    and end == header_size + 2 * bytes.load_le64(8)
+    and bytes.load_le32(end) == crc.crc32_of(0, bytes[..end])
+}
+
+pub spec fn Field.is_saved_as(self, bytes: [u8]) -> Bool {
+  is_whole(bytes)
+    and @has_header(bytes)
+    and every at, cell in @cells { bytes.load_le16(header_size + 2 * at) == cell.bits }
+}
+
+spec fn Field.has_header(self, bytes: [u8]) -> Bool {
+  noise = @rounder.noise else no_noise
+  bytes.size >= header_size
+    and bytes.load_le32(0) == signature
+    and bytes[4] == layout_version
+    and bytes[5] == @fit.format.exponent_bits
+    and bytes[6] == u8(@rounder.noise is not none)
+    and bytes[7] == u8(noise.is_half_used)
+    and bytes.load_le64(8) == @cells.size
+    and bytes.load_le64(16) == @fit.offset.bits()
+    and bytes.load_le64(24) == @fit.scale.bits()
+    and bytes.load_le64(32) == noise.key
+    and bytes.load_le64(40) == noise.state
+}
+
 // Returns all that's needed to carry on, as bytes that are the same on every machine.
 pub fn Field.save(self) -> List<u8> {
+  claim @is_saved_as(result)
   claim never panics
 
+  var bytes = @header()
+  bytes.reserve(2 * @cells.size + checksum_size)
+  spec header = bytes
+  for at, cell in @cells {
+    invariant bytes.size == header_size + 2 * at and bytes[..header_size] == header
+    invariant every done in 0..at { bytes.load_le16(header_size + 2 * done) == @cells[done].bits }
+
+    bytes.put_le16(cell.bits)
+  }
+
+  bytes.put_le32(crc.crc32(0, bytes))
+  bytes
+}
+
+fn Field.header(self) -> List<u8> {
+  claim result.size == header_size and @has_header(result)
+
   noise = @rounder.noise else no_noise
-  end = header_size + 2 * @cells.size
-  var bytes = List.filled(end + checksum_size, u8(0))
-  bytes.store_le32(0, signature)
-  bytes[4] = layout_version
-  bytes[5] = u8(@fit.format.exponent_bits)
-  bytes[6] = u8(@rounder.noise is not none)
-  bytes[7] = u8(noise.is_half_used)
-  bytes.store_le64(8, u64(@cells.size))
-  bytes.store_le64(16, @fit.offset.bits())
-  bytes.store_le64(24, @fit.scale.bits())
-  bytes.store_le64(32, noise.key)
-  bytes.store_le64(40, noise.state)
-  for at, cell in @cells { bytes.store_le16(header_size + 2 * at, cell.bits) }
-  bytes.store_le32(end, crc.crc32(0, bytes[..end]))
+  var bytes = List<u8>()
+  bytes.put_le32(signature)
+  bytes.push(layout_version)
+  bytes.push(u8(@fit.format.exponent_bits))
+  bytes.push(u8(@rounder.noise is not none))
+  bytes.push(u8(noise.is_half_used))
+  bytes.put_le64(u64(@cells.size))
+  bytes.put_le64(@fit.offset.bits())
+  bytes.put_le64(@fit.scale.bits())
+  bytes.put_le64(noise.key)
+  bytes.put_le64(noise.state)
   bytes
 }
 
 // Returns the field that was saved, at the same place in its draws.
 pub fn Field.load(bytes: [u8]) -> Field fails LoadError {
+  claim if succeeds { is_whole(bytes) }
   claim never panics
 
   count = check_whole(bytes)
@@ -70,6 +117,7 @@ pub fn Field.load(bytes: [u8]) -> Field fails LoadError {
 
 // Checks that the bytes are just as they were saved, and returns the number of cells.
 fn check_whole(bytes: [u8]) -> Size fails LoadError {
+  claim succeeds == is_whole(bytes)
   claim if succeeds { bytes.size == header_size + 2 * result + checksum_size }
 
   end = bytes.size - checksum_size
