@@ -41,6 +41,84 @@ A number is a `Small`, whose one field is `bits: u16`. It doesn't record its for
 - **Stochastic rounding** adds 32 random bits from SplitMix64 below the kept part, and truncates. So the odds are right to 1 in 2^32, and a change of less than 2^-32 of the gap between two numbers can still be lost.
 - **Overflow** gives an infinity, which counts as the neighbour one step above the largest value.
 
+## Fields
+A `Field` holds two-byte cells that you use in your own units, and that you can save and resume. Its `Fit` does the shifting and scaling: a cell stands for offset + scale × its number.
+
+```stet
+import io
+import local/smallfloat { Field, Fit }
+
+fn main() {
+  kelvin = Fit.by_span(180.0, 330.0)  // Near 288 K, this has steps of 1/256 K.
+  var air = Field.filled(kelvin, :seeded(42), 1000, 288.0)
+  warm(edit air)
+  io.save("air.field", air.save())
+
+  var resumed = Field.load(io.read("air.field"))
+  warm(edit resumed)
+  warm(edit air)
+  Console.print("{resumed.save() == air.save()}")  // true
+
+  var values = List.filled(resumed.size(), 0.0)
+  resumed.read_run(0, edit values)
+  Console.print((values.sum() / 1000.0).to_fixed(1))  // 289.0
+}
+
+fn warm(edit air: Field) {
+  for _ in 0..5000 {
+    air.update((_start, edit temperatures) => {
+      for edit temperature in temperatures { temperature += 0.0001 }
+    })
+  }
+}
+```
+
+### Which fit
+- **By span,** for a quantity whose differences matter equally everywhere, such as temperature, sea-level pressure or a wind component. The steps are scale/8192 in the middle half of the range, and twice that outside it. The exponent has two bits, the offset is the midpoint to the nearest scale/8192, and the scale is the smallest power of two that holds both ends.
+- **By magnitude,** for a quantity that ranges over powers of ten, such as a mixing ratio or a concentration. Every size between the ends has about the same relative precision. Smaller values, zero and negative values can be stored too. The offset is 0, the exponent has the fewest bits that make both ends normal, and the scale is the largest that does.
+
+| Quantity | Fit | Exponent bits | Offset | Scale |
+|-|-|-|-|-|
+| Temperature, K | `Fit.by_span(180.0, 330.0)` | 2 | 255 | 32 |
+| Pressure, Pa | `Fit.by_span(50_000.0, 110_000.0)` | 2 | 80,000 | 8192 |
+| Mixing ratio | `Fit.by_magnitude(1e-9, 1e-6)` | 4 | 0 | 2^-24 |
+
+Ask for all the room that a run may need, since a value beyond the range overflows to an infinity. A fit fails with a `FitError` if an end isn't finite, the first isn't below the second, a magnitude isn't positive, or some finite cell wouldn't be exactly a double, as with the span 1e15 to 1e15 + 1.
+
+### Calls
+| Call | What it does |
+|-|-|
+| `fit.format`, `offset`, `scale`, `lowest()`, `highest()` | Describe a fit and its range. |
+| `Field.of(fit, rounding, values)`, `Field.filled(fit, rounding, count, value)` | Make a field. The rounding is `:nearest` or `:seeded(seed)`. |
+| `field.fit`, `size()` | Describe a field. |
+| `field.read(at)`, `write(at, value)`, `nudge(at, change)` | Use one cell. Writing rounds (value − offset)/scale, and nudging rounds number + change/scale, both worked in doubles. So a nudge keeps a change that adding to the value would lose. |
+| `field.read_run(start, edit values)`, `write_run(start, values)`, `nudge_run(start, changes)` | Give the same results for a run of cells, with vector code and no allocation. |
+| `field.update((start, edit values) => …)` | Hands your code the field in pieces of up to 1,024 values, on all cores, and writes back what it leaves. Your code can read what it captures, but can't change it or fail. To read neighbouring cells, capture a copy of the field. |
+| `field.census()` | Returns the counts `nans` and `infinities`, and the `least` and `greatest` finite values, or none. |
+| `field.save()`, `Field.load(bytes)` | Turn a field into bytes and back. Loading fails with a `LoadError` that says what's wrong. |
+
+A seeded field uses the draws of `Rounder.stochastic` with its seed, one for each value that's made, written or nudged, in order. An update counts as writing every cell. A copy of a field repeats its draws, and so does another field with the same seed, so give each field its own.
+
+### The saved bytes
+A field of n cells takes 2n + 52 bytes. Numbers are little-endian.
+
+| At | Bytes | What |
+|-|-|-|
+| 0 | 4 | `SFLD` in ASCII |
+| 4 | 1 | The layout's version, which is 1 |
+| 5 | 1 | The exponent's bits |
+| 6 | 1 | The rounding: 0 for nearest, 1 for seeded |
+| 7 | 1 | 0 if the next draw is the low half of the generator's next word, 1 if it's the high half |
+| 8 | 8 | n |
+| 16 | 8 | The offset, as an IEEE double. Zero is +0. |
+| 24 | 8 | The scale, as an IEEE double |
+| 32 | 8 | The generator's key, which is the seed after SplitMix64's mixing function |
+| 40 | 8 | SplitMix64's state: the key, plus 0x9e3779b97f4a7c15 for each word that's used up, modulo 2^64 |
+| 48 | 2n | The cells in order, each with its sign, exponent and fraction from the top bit down |
+| 48 + 2n | 4 | The CRC-32 of all the bytes before it, as in gzip |
+
+In a nearest field, the entries at 7, 32 and 40 are zero. The checksum catches accidents, and not deliberate changes.
+
 ## The demo
     stet build demo/main.stet -o tmp/permafrost
     tmp/permafrost
@@ -67,6 +145,8 @@ The demo's three runs, of 112 million cell updates each, take 0.5 s in all on on
 | Nearest, AVX-512 | 0.4 | 0.4 | 0.9 | 7 |
 | Nearest, AVX2 | 0.8 | 0.9 | 1.8 | 7 |
 
+A field's calls on runs take 0.9 to 1.3 times as long as those on slices, by bench/runs.stet. The exception is values so tiny that they're subnormal as doubles, below about 2e-308 before or after scaling. The processor multiplies those slowly, and they took 12 times as long. A hundred million cells take about 0.06 s to update on four cores, 0.1 s to save or load, and 0.2 s for a census.
+
 ## What's proved, and what's tested
 **Proved,** for every format, every F64 and any 32 bits of noise. Most of these are laws in proved.stet.
 - A number widens to its exact value. Unless it's a NaN, either rounding gives it back unchanged.
@@ -82,19 +162,31 @@ The demo's three runs, of 112 million cell updates each, take 0.5 s in all on on
 - Two `Small`s with the same sixteen bits are identical. Their size in memory is only tested.
 - No call panics, given an exponent width in range and slices of matching size.
 
-**Where the proofs stop.** The odds count values of the noise, so they're probabilities only as far as the draws of a real run look random, which is only tested. An operation's rules are about its F64 result, which has already been rounded to F64. The proofs are about the package's source, and `stet add` doesn't prove them again in your project, though `stet prove deps` does. Nothing is proved about the demo.
+**Proved of fields,** for every fit and size:
+- Making, writing and nudging round each value once, with the next draw, and leave the other cells alone. Runs give the same cells and draws as single calls, and read the same values.
+- Whatever values an update's code leaves, the cells and the draws end as if each had been written in turn. That's proved for code that copies in any list of values. That the code is handed the cells' own values is only tested.
+- A census has the right counts, and the least and greatest of the finite values that the cells read as.
+- A saved field loads as the very same field, at the same place in its draws, provided that its fit is found again from its format, offset and scale. That every fit is found again is only tested.
+- Saved bytes are refused if they're cut short, run on or have any one byte changed.
+- Making a fit and loading never panic, on any input. Nor does any other call, given positions in the field, unless an update's own code does.
 
-**Checked at run time,** where the caller doesn't prove them: the exponent's width, and that two slices are the same size. A wrong one panics.
+**Where the proofs stop.** The odds count values of the noise, so they're probabilities only as far as the draws of a real run look random, which is only tested. An operation's rules are about its F64 result, which has already been rounded to F64. The proofs are about the package's source, and `stet add` doesn't prove them again in your project, though `stet prove deps` does. Which fit is chosen, and its conversions to and from your units, are only tested. Nothing is proved about the demo.
 
-**Checked by the compiler:** the calls on slices never allocate, in this project and in the one importing program that test/importer.sh makes. That isn't checked in your program unless you write `claim never allocates` on your own function, and never in JavaScript.
+**Checked at run time,** where the caller doesn't prove them: the exponent's width, that two slices are the same size, and that a position or a run is inside its field. A wrong one panics.
+
+**Checked by the compiler:** the calls on slices and on runs never allocate, in this project and in the one importing program that test/importer.sh makes. That isn't checked in your program unless you write `claim never allocates` on your own function, and never in JavaScript.
 
 **Only tested:**
 - The generator is SplitMix64, its draws pick each neighbour as often as they should, and nearby seeds and their streams share no run of draws.
 - Streams differ from their parent and from other seeds' streams, for seeds and indexes that count out from a common base. A generator has a 64-bit key, so any two can still coincide, with odds of about 1 in 2^64.
 - The conversions agree with a second plain version, in floats, in plain.tests. That's on every number and every tie of every format, and on samples of other values. They also agree with std's half precision and bfloat16.
+- Each way of making a fit gives the fit, or the refusal, that a plain version in big integers does, in plain_fit.tests. That's on generated ends, many of them at ties and at the limits of a double.
+- Every finite cell reads exactly, is written back unchanged, and a value between two lands on one of them. That's on every cell of 13 fits, from ordinary ones to the most extreme. Writing and nudging follow their formulas with the seed's draws, and nothing between generated ends overflows.
+- Saved bytes match the layout above, and loading refuses a fit that neither way could give.
+- A built program's updates save to the same bytes as single writes, on one core and four and with either width of vector. Calls on runs take at most twice as long as those on slices.
 - The demo's physics matches exact solutions for conduction and thaw. Its batches and years each get their own random bits, and it notices an overflow in any column.
 - The built demo runs at full size in seconds, and its output doesn't depend on the cores or the width of the vectors.
 - Each cell of a list, and of the demo's ground, takes two bytes by std's `bytes.memory_size`.
-- The example above runs in a fresh project, and the demo prints the rows above.
+- The examples above run in a fresh project, and the demo prints the rows above.
 
-**Measured by hand:** a list of a hundred million cells takes two bytes for each.
+**Measured by hand:** a list of a hundred million cells takes two bytes for each, and so does a field of that size while it's updated. An update runs over three times as fast on four cores as on one.

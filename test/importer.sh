@@ -9,10 +9,13 @@ cd "$work"
 cp "$package/package.stet" .
 stet add "$package" local/smallfloat
 
-# The README's example prints what its comment says.
-sed -n '/^```stet$/,/^```$/p' "$package/README.md" | grep -v '^```' > example.stet
-stet run example.stet > printed
+# The README's examples print what their comments say.
+awk '/^```/ { inside = $0 == "```stet"; count += inside; next } inside { print > ("example" count ".stet") }' \
+  "$package/README.md"
+stet run example1.stet > printed
 printf '20.0\n21.0\n' | cmp - printed
+stet run example2.stet > printed
+printf 'true\n289.0\n' | cmp - printed
 
 # The package's own `never allocates` isn't checked for an importer, so this program claims it too.
 cat > update.stet <<'END'
