@@ -239,3 +239,12 @@ test "an update that leaves its values changes none, and still uses its draws" (
   expect bits_of(updated.values()) == bits_of(before)
   expect updated == rewritten
 }
+
+test "an update's pieces cover the field, and an empty field has none" {
+  var field = Field.filled(Fit.by_span(0.0, 4096.0), :nearest, 2050, 0.0)
+  field.update((start, edit values) => values.fill(F64(start + values.size)))
+  expect field.values() == List.filled(1024, 1024.0) + List.filled(1024, 2048.0) + [2050.0, 2050.0]
+
+  var empty = Field.of(kelvin(), :seeded(1), [])
+  empty.update((_, edit _) => panic("an empty field has no pieces"))
+}
