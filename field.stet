@@ -36,7 +36,6 @@ pub fn Field.filled(fit: Fit, rounding: Rounding, count: Size, value: F64) -> Fi
   batch = [value; batch_size]
   spec first = field
   for start in 0..count by batch_size {
-    invariant identical(field.fit, fit) and field.size() == count
     invariant field.rounder == first.rounder.after(start)
     invariant every at in 0..start {
       field.cells[at] == first.rounder.after(at).peek(fit.number_for(value))

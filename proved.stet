@@ -230,10 +230,7 @@ pub proof fn changed_bytes_are_refused(field: Field, bytes: [u8], at: Int, byte:
   claim is_refused(changed)
 
   spec end = bytes.size - 4
-  if at < end {
-    crc.crc32_shows_change(0, bytes[..end], at, byte)
-    prove changed[..end] == bytes[..end].with_item_at(at, byte)
-  }
+  if at < end { crc.crc32_shows_change(0, bytes[..end], at, byte) }
 }
 
 // They're also refused if they're cut short anywhere, or if anything follows them.
