@@ -1,7 +1,7 @@
 # Notes
 
 ## Open questions
-- Should a nearest field write the closer neighbour of the value itself? The ticket has it round (value − offset)/scale as worked in doubles, so rule 4 is read as being about that double, as it is for a nudge. The two differ only within F64's precision of a tie, for a value much nearer zero than the offset is. With the span 0 to 8, 3/8192 − 1e-17 reads 2/4096, though 1/4096 is closer by a hair.
+- Should a clip pull in a cell that has overflowed? The ticket moves any cell beyond a bound, and an infinity is beyond it, but that would turn an overflow into an ordinary number, against rule 6. The ticket doesn't name that rule, so it's kept: a clip leaves infinities as they are and doesn't count them, and a census still shows them.
 
 ## Rules that must always hold
 1. A value that my format can represent comes back unchanged, with either rounding and any random bits.
@@ -14,15 +14,18 @@
 8. In my units, every finite cell of a field reads exactly, writing back what I read changes no value, and any other value in range lands on one of its two neighbours.
 9. Nothing between the ends that I asked a fit for overflows when written.
 10. A run that's saved and loaded, at any point, ends with the same bits as one that never stopped.
+11. A cell that a clip moves ends within my bounds, as close to the one that it crossed as the fit allows.
+12. A cell that's already within my bounds keeps its bits, so clipping again changes nothing.
 
 ## Other rules
 - Every NaN rounds to the bits 0x7fff, so a NaN's sign and payload are lost. A value that rounds to zero keeps its sign.
 - A stochastic rounder uses one draw for each value, even an exact one. A stream depends on its parent's seed and its index, and not on what the parent has drawn. So asking for the same index again repeats its draws, and each step of a model needs its own, as in `rounder.stream(step).stream(piece)`.
-- An operation's result is rounded to F64 before it's rounded to the format. So with nearest rounding, a `nudge` that ends within F64's precision of a tie counts as that tie.
+- An operation's result is rounded to F64 before it's rounded to the format. So with nearest rounding, a `nudge`, or a field's write, that ends within F64's precision of a tie counts as that tie.
 - A rounder or a field may be copied, and the copy repeats its draws.
 - A fit is refused if the scale or the width that its rule picks has a cell that isn't a double, even where a coarser one would do. Magnitudes that are too far apart for 11 exponent bits are refused for the same reason.
 - An offset of zero is +0, and with it a field keeps the sign of a zero. Its census counts -0 as less than 0.
 - An update's pieces depend only on the field's size, and an empty field has none. The caller's code can't fail, so an update is never left half done.
+- A clip leaves a NaN's bits as they are. If it has several reasons to refuse, it gives the first of these: a bound isn't finite, the floor is above the ceiling, the fit has no value within the bounds.
 - Loading takes any sixteen bits as a cell, including NaNs that rounding never makes.
 - With one exponent bit every finite number is a subnormal, so the format is fixed point between -2 and 2.
 - The demo's cell holds its heat in degrees, which is its temperature while it's frozen, and includes the heat that melted its ice after that.
