@@ -27,6 +27,20 @@ pub type ExponentBits = Int where 1 <= it <= 11
 // `==` compares bits, so widen two numbers to compare their values.
 pub data Small { bits: u16 }
 
+// A magnitude with its sign. In any format, numbers are in the order of their ranks, both zeros
+// have rank 0, and the NaNs lie beyond the infinities.
+internal type Rank = i16 where it >= -0x7fff
+
+internal inline fn Small.rank(self) -> Rank {
+  magnitude = i16(@bits & 0x7fff)
+  if @bits < 0x8000 { magnitude } else { -magnitude }
+}
+
+// Rank 0 gives +0.
+internal fn Small.of_rank(rank: Rank) -> Small {
+  Small { bits: if rank < 0 { 0x8000 + u16(-rank) } else { u16(rank) } }
+}
+
 // A division of the 15 bits after the sign. Five exponent bits give IEEE's half precision, and
 // eight give bfloat16.
 pub type Format { pub readonly exponent_bits: ExponentBits }
@@ -61,6 +75,8 @@ pub fn Format.smallest_positive(self) -> F64 {
 // Returns the smallest value that has all of the format's precision. With one exponent bit there's
 // none, and this is infinite.
 internal fn Format.smallest_normal(self) -> F64 { @widen(Small { bits: 1 << @fraction_bits() }) }
+
+internal inline fn Format.infinite_rank(self) -> Rank { i16(@infinite_magnitude()) }
 
 // Returns a number's exact value.
 pub inline fn Format.widen(self, small: Small) -> F64 {

@@ -8,14 +8,14 @@
 
 pub module
 
-part field, saving
+part clip, field, saving
 
 must not panic
 
 import crc
 import cpu/simd512
 import ./fit as fitting
-import ./format as layout
+import ./format as layout { Rank }
 import ./noise as generator { Noise }
 
 // How many numbers a loop takes at a time, so that its scratch space stays in the fastest cache.
