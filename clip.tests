@@ -1,3 +1,6 @@
+import random
+import ./samples
+
 fn percent() -> Fit { Fit.by_span(0.0, 100.0) }
 fn Field.values(self) -> List<F64> { List.filled_by(@size(), at => @read(at)) }
 
@@ -88,4 +91,82 @@ test "a clip doesn't hide an overflow or a NaN" {
   expect field.clip(0.0, 100.0) == Clipped { raised: 1, lowered: 1 }
   expect field.values()[..2] == [-F64.infinity(), F64.infinity()]
   expect field.census() == Census { nans: 1, infinities: 2, least: 0.0, greatest: 100.0 }
+}
+
+// Returns a field with every sixteen bits as a cell, including the NaNs that only loading makes.
+fn every_cell(fit: Fit, rounding: Rounding) -> Field {
+  cells = List.filled_by(0x10000, bits => Small { bits: u16(bits) })
+  Field { ..Field.of(fit, rounding, []), cells }
+}
+
+// A slow and obvious clip, which tries all of the fit's values. It returns none for a refusal.
+fn plain_clip(take field: Field, floor: F64?, ceiling: F64?) -> (Field, Clipped)? {
+  if [floor, ceiling].any(given => given is some(bound) and not bound.is_finite()) { return none }
+
+  (fit, low, high) = (field.fit, floor else -F64.infinity(), ceiling else F64.infinity())
+  within = every_cell(fit, :nearest).cells.filter(cell => {
+    value = fit.value_of(cell)
+    cell.bits != 0x8000 and value.is_finite() and low <= value <= high
+  })
+
+  least = try within.min_by(cell => fit.value_of(cell))
+  greatest = try within.max_by(cell => fit.value_of(cell))
+  var moved = none_moved
+  for edit cell in field.cells {
+    value = fit.value_of(cell)
+    if value.is_finite() and value < low {
+      cell = least
+      moved.raised += 1
+    } else if value.is_finite() and value > high {
+      cell = greatest
+      moved.lowered += 1
+    }
+  }
+
+  (field, moved)
+}
+
+// Returns no bound, or any F64, or more often one that's on or just beside a value of the fit.
+fn some_bound(fit: Fit, edit rng: random.Rng) -> F64? {
+  value = match rng.below(6) {
+    0 => return none
+    1 => F64.from_bits(rng.next())
+    2 | 3 => [fit.lowest(), fit.highest(), fit.offset, 0.0, -0.0][rng.below(5)]
+    else => fit.value_of(Small { bits: u16.wrap(rng.next()) })
+  }
+
+  [value.nextafter(-F64.infinity()), value, value.nextafter(F64.infinity())][rng.below(3)]
+}
+
+test "a clip agrees with a plain version on every cell, and a second one changes nothing" {
+  set_time_limit(120s)
+  fits = samples.fits()
+  index = each(0..fits.size)
+  var rng = random.new(u64(index))
+  for turn in 0..40 {
+    before = every_cell(fits[index], if turn % 2 == 0 { :nearest } else { :seeded(1) })
+    floor = some_bound(before.fit, edit rng)
+    ceiling = if turn % 5 == 0 { floor } else { some_bound(before.fit, edit rng) }
+    var field = copy before
+    if plain_clip(before, floor, ceiling) is some((expected, moved)) {
+      expect field.clip(floor, ceiling) == moved
+      expect field == expected
+      expect field.clip(floor, ceiling) == none_moved
+      expect field == expected
+    } else {
+      expect field.clip(floor, ceiling) fails
+      expect field == before
+    }
+  }
+}
+
+test "a bound at the far end of the range gathers every cell there, and one past it is refused" {
+  fit = each(samples.fits())
+  var field = Field.of(fit, :nearest, [fit.lowest(), fit.offset, fit.highest()])
+  expect field.clip(floor: fit.highest().nextafter(F64.infinity())) fails :no_value_within
+  expect field.clip(ceiling: fit.lowest().nextafter(-F64.infinity())) fails :no_value_within
+  expect field.clip(floor: fit.highest()) == Clipped { raised: 2, lowered: 0 }
+  expect field.values() == List.filled(3, fit.highest())
+  expect field.clip(ceiling: fit.lowest()) == Clipped { raised: 0, lowered: 3 }
+  expect field.values() == List.filled(3, fit.lowest())
 }
