@@ -17,32 +17,126 @@ ClipError is Shown {
   }
 }
 
+// Only a finite value is below, above or within a clip's bounds.
+pub spec fn is_below(value: F64, floor: F64?) -> Bool {
+  value.is_finite() and floor is some(bound) and value < bound
+}
+
+pub spec fn is_above(value: F64, ceiling: F64?) -> Bool {
+  value.is_finite() and ceiling is some(bound) and value > bound
+}
+
+pub spec fn is_within(value: F64, floor: F64?, ceiling: F64?) -> Bool {
+  value.is_finite() and not is_below(value, floor) and not is_above(value, ceiling)
+}
+
+pub spec fn can_clip(fit: Fit, floor: F64?, ceiling: F64?) -> Bool {
+  (floor else 0.0).is_finite()
+    and (ceiling else 0.0).is_finite()
+    and any cell: Small { is_within(fit.value_of(cell), floor, ceiling) }
+}
+
+// A cell that was beyond a bound is now within the bounds, isn't -0, and is as close to that bound
+// as any cell within them could be. Any other cell has kept its bits.
+pub spec fn is_clipped(fit: Fit, before: Small, after: Small, floor: F64?, ceiling: F64?) -> Bool {
+  (was, now) = (fit.value_of(before), fit.value_of(after))
+  if not is_below(was, floor) and not is_above(was, ceiling) { return after == before }
+
+  is_within(now, floor, ceiling) and after.bits != 0x8000 and every other: Small {
+    not is_within(fit.value_of(other), floor, ceiling)
+      or if is_below(was, floor) { now <= fit.value_of(other) } else { now >= fit.value_of(other) }
+  }
+}
+
 // Moves each cell that's beyond a bound to the fit's closest value within it, and uses no draws.
 // Infinities and NaNs stay as they are, so that a clip can't hide a run that has gone wrong.
 pub fn Field.clip(edit self, floor: F64? = none, ceiling: F64? = none) -> Clipped fails ClipError {
+  claim succeeds == can_clip(@fit, floor, ceiling)
+  claim if fails { identical(self, old self) }
+  claim identical(@fit, old @fit) and @rounder == old @rounder and @size() == (old self).size()
+  claim if succeeds {
+    every at, cell in old @cells { is_clipped(@fit, cell, @cells[at], floor, ceiling) }
+  }
+
+  claim if succeeds {
+    result.raised == (old @cells).count(cell => is_below(@fit.value_of(cell), floor))
+      and result.lowered == (old @cells).count(cell => is_above(@fit.value_of(cell), ceiling))
+  }
+
   claim never allocates
   claim never panics
 
-  (least, greatest) = ranks_within(@fit, floor else -F64.max_value(), ceiling else F64.max_value())
+  (least, greatest) = ranks_within(@fit, floor, ceiling)
+  prove every cell: Small {
+    is_clipped(@fit, cell, clipped_to_ranks(@fit.format, cell, least, greatest), floor, ceiling)
+  } by {
+    prove every other: Small {
+      not is_within(@fit.value_of(other), floor, ceiling)
+        or @fit.value_of(Small.of_rank(least))
+          <= @fit.value_of(other)
+          <= @fit.value_of(Small.of_rank(greatest))
+    } by {
+      ranks.finite_ranks_have_finite_values(@fit, other)
+      ranks.values_rise(@fit, other, least)
+      ranks.values_rise(@fit, other, greatest)
+    }
+
+    ranks.finite_ranks_have_finite_values(@fit, Small.of_rank(least))
+    ranks.finite_ranks_have_finite_values(@fit, Small.of_rank(greatest))
+  }
+
   clip_cells(@fit.format, least, greatest, edit @cells)
 }
 
 // Returns the ranks of the fit's least and greatest finite values within the bounds.
-fn ranks_within(fit: Fit, floor: F64, ceiling: F64) -> (Rank, Rank) fails ClipError {
-  if not floor.is_finite() or not ceiling.is_finite() { fail :not_finite }
-  if floor > ceiling { fail :floor_above_ceiling }
+fn ranks_within(fit: Fit, floor: F64?, ceiling: F64?) -> (Rank, Rank) fails ClipError {
+  spec infinite = fit.format.infinite_rank()
+  claim succeeds == can_clip(fit, floor, ceiling)
+  claim if succeeds { -infinite < result.0 <= result.1 < infinite }
+  claim if succeeds {
+    every cell: Small {
+      is_below(fit.value_of(cell), floor) == (-infinite < cell.rank() < result.0)
+        and is_above(fit.value_of(cell), ceiling) == (result.1 < cell.rank() < infinite)
+    }
+  }
 
-  least = first_rank_where(fit, value => value >= floor)
-  greatest = first_rank_where(fit, value => value > ceiling) - 1
+  (low, high) = (floor else -F64.max_value(), ceiling else F64.max_value())
+  if not low.is_finite() or not high.is_finite() { fail :not_finite }
+  if low > high { fail :floor_above_ceiling }
+
+  least = first_rank_where(fit, value => value >= low)
+  greatest = first_rank_where(fit, value => value > high) - 1
+  prove every cell: Small {
+    fit.value_of(cell).is_finite() == (-infinite < cell.rank() < infinite)
+      and is_below(fit.value_of(cell), floor) == (-infinite < cell.rank() < least)
+      and is_above(fit.value_of(cell), ceiling) == (greatest < cell.rank() < infinite)
+  } by {
+    ranks.finite_ranks_have_finite_values(fit, cell)
+    ranks.values_rise(fit, cell, least - 1)
+    ranks.values_rise(fit, cell, least)
+    ranks.values_rise(fit, cell, greatest)
+    ranks.values_rise(fit, cell, greatest + 1)
+  }
+
   if least > greatest { fail :no_value_within }
+  prove is_within(fit.value_of(Small.of_rank(least)), floor, ceiling)
   (least, greatest)
 }
 
 // Returns the first finite rank whose value is high enough, or else infinity's. This searches the
 // exact values, since rounding a bound would subtract the offset, and could lose its last bits.
 fn first_rank_where(fit: Fit, is_high_enough: pure fn(F64) -> Bool) -> Rank {
+  spec infinite = fit.format.infinite_rank()
+  claim -infinite < result <= infinite
+  claim result == 1 - infinite or not is_high_enough(fit.value_of(Small.of_rank(result - 1)))
+  claim result == infinite or is_high_enough(fit.value_of(Small.of_rank(result)))
+
   var low: Rank = 1 - fit.format.infinite_rank(), high = fit.format.infinite_rank()
   while low < high {
+    invariant -infinite < low <= high <= infinite
+    invariant low == 1 - infinite or not is_high_enough(fit.value_of(Small.of_rank(low - 1)))
+    invariant high == infinite or is_high_enough(fit.value_of(Small.of_rank(high)))
+
     middle = i16((Int(low) + high) >> 1)
     if is_high_enough(fit.value_of(Small.of_rank(middle))) {
       high = middle
@@ -54,16 +148,25 @@ fn first_rank_where(fit: Fit, is_high_enough: pure fn(F64) -> Bool) -> Rank {
   low
 }
 
+spec fn clipped_to_ranks(format: Format, cell: Small, least: Rank, greatest: Rank) -> Small {
+  if -format.infinite_rank() < cell.rank() < least { return Small.of_rank(least) }
+  if greatest < cell.rank() < format.infinite_rank() { Small.of_rank(greatest) } else { cell }
+}
+
 simd fn clip_cells(format: Format, least: Rank, greatest: Rank, edit cells: [Small]) -> Clipped {
+  claim every at, cell in old cells { cells[at] == clipped_to_ranks(format, cell, least, greatest) }
+  claim result.raised == (old cells).count(cell => -format.infinite_rank() < cell.rank() < least)
+  claim result.lowered == (old cells).count(cell => greatest < cell.rank() < format.infinite_rank())
+
   simd512.enable()
   infinite = format.infinite_rank()
   (bottom, top) = (Small.of_rank(least), Small.of_rank(greatest))
   var raised: Size = 0, lowered: Size = 0
   for edit cell in cells {
-    (is_below, is_above) = (-infinite < cell.rank() < least, greatest < cell.rank() < infinite)
-    cell = if is_below { bottom } else if is_above { top } else { cell }
-    raised += Int(is_below)
-    lowered += Int(is_above)
+    (is_low, is_high) = (-infinite < cell.rank() < least, greatest < cell.rank() < infinite)
+    cell = if is_low { bottom } else if is_high { top } else { cell }
+    raised += Int(is_low)
+    lowered += Int(is_high)
   }
 
   Clipped { raised, lowered }

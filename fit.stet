@@ -25,6 +25,7 @@ pub type Fit {
   pub readonly scale: F64,
   inverse: (F64, F64),
 }
+  claim @scale >= 0.0 and has_finite_range(@format, @offset, @scale)
 
 pub type FitError = not_finite | not_increasing | not_positive | inexact
 
@@ -137,11 +138,16 @@ inline fn Fit.in_scales(self, amount: F64) -> F64 { amount * @inverse.0 * @inver
 // Refuses a fit whose steps are finer than an F64's smallest, or whose range is beyond its largest.
 fn Fit.new(format: Format, offset: F64, scale_power: Int) -> Fit fails FitError {
   scale = F64(1.0).ldexp(scale_power)
-  normal = max(scale, F64.smallest_normal())
-  fit = Fit { format, offset, scale, inverse: (1.0 / normal, normal / scale) }
   if scale * format.smallest_positive() == 0.0 { fail :inexact }
-  if not fit.lowest().is_finite() or not fit.highest().is_finite() { fail :inexact }
-  fit
+  if not has_finite_range(format, offset, scale) { fail :inexact }
+
+  normal = max(scale, F64.smallest_normal())
+  Fit { format, offset, scale, inverse: (1.0 / normal, normal / scale) }
+}
+
+fn has_finite_range(format: Format, offset: F64, scale: F64) -> Bool {
+  reach = scale * format.max_value()
+  (offset - reach).is_finite() and (offset + reach).is_finite()
 }
 
 fn check_ends(first: F64, second: F64) fails FitError {

@@ -38,6 +38,8 @@ internal inline fn Small.rank(self) -> Rank {
 
 // Rank 0 gives +0.
 internal fn Small.of_rank(rank: Rank) -> Small {
+  claim result.rank() == rank and result.bits != 0x8000
+
   Small { bits: if rank < 0 { 0x8000 + u16(-rank) } else { u16(rank) } }
 }
 

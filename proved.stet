@@ -208,6 +208,34 @@ pub fn updates_write_in_turn(edit field: Field, values: [F64]) {
   field.update((start, edit piece) => piece.copy_from(values[start..start + piece.size]))
 }
 
+// After a clip, no finite cell reads beyond a bound, and no overflow or NaN has been hidden or
+// made. This uses only what a caller can read, and none of clip.stet's terms.
+pub fn clips_hold_and_hide_nothing(edit field: Field, floor: F64?, ceiling: F64?, at: Int) {
+  require 0 <= at < field.size()
+
+  claim field.read(at).is_finite() == (old field).read(at).is_finite()
+  claim field.read(at).is_finite() or identical(field.read(at), (old field).read(at))
+  claim if succeeds and field.read(at).is_finite() {
+    (floor else -F64.infinity()) <= field.read(at) <= (ceiling else F64.infinity())
+  }
+
+  _ = field.clip(floor, ceiling)
+}
+
+// If a clip is accepted, so is the same one again, and that one changes nothing.
+pub fn clipping_again_changes_nothing(
+  take field: Field,
+  floor: F64?,
+  ceiling: F64?,
+) -> ProofOnly<Bool> {
+  claim succeeds and result
+
+  _ = field.clip(floor, ceiling) catch _ { return proof_only(true) }
+  spec once = field
+  moved = field.clip(floor, ceiling)
+  proof_only(moved.raised == 0 and moved.lowered == 0 and identical(field, once))
+}
+
 // A saved field loads as the very same field, so whatever is done next gives the same bits.
 pub fn saved_fields_load_unchanged(field: Field) -> Field {
   proved require field.fit.is_found_from_parts()

@@ -17,6 +17,7 @@ import cpu/simd512
 import ./fit as fitting
 import ./format as layout { Rank }
 import ./noise as generator { Noise }
+import ./proofs/ranks
 
 // How many numbers a loop takes at a time, so that its scratch space stays in the fastest cache.
 const batch_size = 256
