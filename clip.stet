@@ -80,9 +80,6 @@ pub fn Field.clip(edit self, floor: F64? = none, ceiling: F64? = none) -> Clippe
       ranks.values_rise(@fit, other, least)
       ranks.values_rise(@fit, other, greatest)
     }
-
-    ranks.finite_ranks_have_finite_values(@fit, Small.of_rank(least))
-    ranks.finite_ranks_have_finite_values(@fit, Small.of_rank(greatest))
   }
 
   clip_cells(@fit.format, least, greatest, edit @cells)
@@ -119,7 +116,6 @@ fn ranks_within(fit: Fit, floor: F64?, ceiling: F64?) -> (Rank, Rank) fails Clip
   }
 
   if least > greatest { fail :no_value_within }
-  prove is_within(fit.value_of(Small.of_rank(least)), floor, ceiling)
   (least, greatest)
 }
 
@@ -134,6 +130,8 @@ fn first_rank_where(fit: Fit, is_high_enough: pure fn(F64) -> Bool) -> Rank {
   var low: Rank = 1 - fit.format.infinite_rank(), high = fit.format.infinite_rank()
   while low < high {
     invariant -infinite < low <= high <= infinite
+
+    // The rank before `low` is too low, and `high` is high enough, so the answer is between them.
     invariant low == 1 - infinite or not is_high_enough(fit.value_of(Small.of_rank(low - 1)))
     invariant high == infinite or is_high_enough(fit.value_of(Small.of_rank(high)))
 

@@ -33,13 +33,7 @@ proof fn subtracting_a_negative_adds(offset: F64, x: F64) {
 
   claim x - (0.0 - offset) == offset + x
 
-  if offset == 0.0 {
-    prove x - (0.0 - offset) == x
-    prove offset + x == x
-  } else {
-    prove identical(0.0 - offset, -offset)
-    prove identical(x - -offset, offset + x)
-  }
+  if offset != 0.0 { prove identical(x - -offset, offset + x) }
 }
 
 proof fn scaling_stays_finite(offset: F64, scale: F64, largest: F64, x: F64) {
