@@ -22,3 +22,11 @@ done
 timeout 60 "$work/wide" --way updated --cells 100000000 | cksum > "$work/steady"
 timeout 60 "$work/wide" --way resumed --cells 100000000 | cksum | cmp - "$work/steady"
 grep -q ' 200000052$' "$work/steady"
+
+# A hundred million cells are clipped in seconds, with either width of vector.
+stet build test/programs/clipping.stet -o "$work/wide"
+stet build test/programs/clipping.stet --no-avx512 -o "$work/narrow"
+for program in wide narrow; do
+  timeout 60 "$work/$program" > "$work/moved"
+  echo '28571430 raised, 14285715 lowered' | cmp - "$work/moved"
+done

@@ -41,6 +41,7 @@ fn update_field(edit field: Field, edit values: [F64]) {
   field.read_run(0, edit values)
   field.write_run(0, values)
   field.nudge_run(0, values)
+  _ = field.clip(values.first(), values.last())
 }
 
 fn main() {
