@@ -94,10 +94,30 @@ Ask for all the room that a run may need, since a value beyond the range overflo
 | `field.read(at)`, `write(at, value)`, `nudge(at, change)` | Use one cell. Writing rounds (value − offset)/scale, and nudging rounds number + change/scale, both worked in doubles. So a nudge keeps a change that adding to the value would lose. |
 | `field.read_run(start, edit values)`, `write_run(start, values)`, `nudge_run(start, changes)` | Give the same results for a run of cells, with vector code and no allocation. |
 | `field.update((start, edit values) => …)` | Hands your code the field in pieces of up to 1,024 values, on all cores, and writes back what it leaves. Your code can read what it captures, but can't change it or fail. To read neighbouring cells, capture a copy of the field. |
+| `field.clip(floor, ceiling)` | Pulls every finite cell within the bounds, and returns the counts `raised` and `lowered`. Either bound may be left out, or both. |
 | `field.census()` | Returns the counts `nans` and `infinities`, and the `least` and `greatest` finite values, or none. |
 | `field.save()`, `Field.load(bytes)` | Turn a field into bytes and back. Loading fails with a `LoadError` that says what's wrong. |
 
 A seeded field uses the draws of `Rounder.stochastic` with its seed, one for each value that's made, written or nudged, in order. An update counts as writing every cell. A copy of a field repeats its draws, and so does another field with the same seed, so give each field its own.
+
+### Clipping
+To keep a quantity within its physical bounds, clip the field after each step. Setting values to the bound in an update doesn't hold, since the bound is then rounded, and may land outside.
+
+```stet
+import local/smallfloat { Field, Fit }
+
+fn main() {
+  var sea = Field.of(Fit.by_span(-5.0, 40.0), :seeded(42), [-2.5, 10.0])
+  moved = sea.clip(floor: -1.8)
+  Console.print("{moved.raised} raised to {sea.read(0)}")  // 1 raised to -1.798828125
+}
+```
+
+- A cell below the floor becomes the fit's least value at or above it, and a cell above the ceiling becomes its greatest value at or below it. Other cells keep their bits.
+- **Infinities and NaNs stay as they are,** and aren't counted, so a clip never hides an overflow from a census. Ask for a fit that has room for your overshoots.
+- −0 and 0 compare as equal, and a cell that's moved never holds −0.
+- A clip does the same with either rounding, uses no draws and allocates nothing. The field doesn't remember the bounds.
+- It fails with a `ClipError`, and changes nothing, if a bound isn't finite, the floor is above the ceiling, or the fit has no finite value within the bounds. Otherwise they may be equal, or beyond the fit's range.
 
 ### The saved bytes
 A field of n cells takes 2n + 52 bytes. Numbers are little-endian.
@@ -145,7 +165,7 @@ The demo's three runs, of 112 million cell updates each, take 0.5 s in all on on
 | Nearest, AVX-512 | 0.4 | 0.4 | 0.9 | 7 |
 | Nearest, AVX2 | 0.8 | 0.9 | 1.8 | 7 |
 
-A field's calls on runs take 0.9 to 1.3 times as long as those on slices, by bench/runs.stet. The exception is values so tiny that they're subnormal as doubles, below about 2e-308 before or after scaling. The processor multiplies those slowly, and they took 12 times as long. A hundred million cells take about 0.06 s to update on four cores, 0.1 s to save or load, and 0.2 s for a census.
+A field's calls on runs take 0.9 to 1.3 times as long as those on slices, by bench/runs.stet. The exception is values so tiny that they're subnormal as doubles, below about 2e-308 before or after scaling. The processor multiplies those slowly, and they took 12 times as long. A hundred million cells take about 0.06 s to update on four cores, 0.05 to 0.1 s to clip on one, 0.1 s to save or load, and 0.2 s for a census.
 
 ## What's proved, and what's tested
 **Proved,** for every format, every F64 and any 32 bits of noise. Most of these are laws in proved.stet.
@@ -166,6 +186,8 @@ A field's calls on runs take 0.9 to 1.3 times as long as those on slices, by ben
 - Making, writing and nudging round each value once, with the next draw, and leave the other cells alone. Runs give the same cells and draws as single calls, and read the same values.
 - Whatever values an update's code leaves, the cells and the draws end as if each had been written in turn. That's proved for code that copies in any list of values. That the code is handed the cells' own values is only tested.
 - A census has the right counts, and the least and greatest of the finite values that the cells read as.
+- A clip moves each finite cell that reads beyond a bound to one that reads within the bounds, as close to that bound as any cell can, and never to the bits of −0. It counts them rightly. Every other cell keeps its bits, including infinities and NaNs, and the fit and the draws are unchanged. Clipping again changes nothing.
+- A clip is refused just when a bound isn't finite or no finite cell reads within the bounds, and then the field is unchanged. Which reason it gives is only tested.
 - A saved field loads as the very same field, at the same place in its draws, provided that its fit is found again from its format, offset and scale. That every fit is found again is only tested.
 - Saved bytes are refused if they're cut short, run on or have any one byte changed.
 - Making a fit and loading never panic, on any input. Nor does any other call, given positions in the field, unless an update's own code does.
@@ -174,7 +196,7 @@ A field's calls on runs take 0.9 to 1.3 times as long as those on slices, by ben
 
 **Checked at run time,** where the caller doesn't prove them: the exponent's width, that two slices are the same size, and that a position or a run is inside its field. A wrong one panics.
 
-**Checked by the compiler:** the calls on slices and on runs never allocate, in this project and in the one importing program that test/importer.sh makes. That isn't checked in your program unless you write `claim never allocates` on your own function, and never in JavaScript.
+**Checked by the compiler:** the calls on slices and on runs, and a clip, never allocate, in this project and in the one importing program that test/importer.sh makes. That isn't checked in your program unless you write `claim never allocates` on your own function, and never in JavaScript.
 
 **Only tested:**
 - The generator is SplitMix64, its draws pick each neighbour as often as they should, and nearby seeds and their streams share no run of draws.
@@ -182,6 +204,7 @@ A field's calls on runs take 0.9 to 1.3 times as long as those on slices, by ben
 - The conversions agree with a second plain version, in floats, in plain.tests. That's on every number and every tie of every format, and on samples of other values. They also agree with std's half precision and bfloat16.
 - Each way of making a fit gives the fit, or the refusal, that a plain version in big integers does, in plain_fit.tests. That's on generated ends, many of them at ties and at the limits of a double.
 - Every finite cell reads exactly, is written back unchanged, and a value between two lands on one of them. That's on every cell of 13 fits, from ordinary ones to the most extreme. Writing and nudging follow their formulas with the seed's draws, and nothing between generated ends overflows.
+- A clip agrees with a plain version that tries every value, on all 65,536 cells of those 13 fits, with 40 pairs of bounds each. A built program clips a hundred million cells rightly with either width of vector.
 - Saved bytes match the layout above, and loading refuses a fit that neither way could give.
 - A built program's updates save to the same bytes as single writes, on one core and four and with either width of vector. Calls on runs take at most twice as long as those on slices.
 - The demo's physics matches exact solutions for conduction and thaw. Its batches and years each get their own random bits, and it notices an overflow in any column.

@@ -16,6 +16,8 @@ stet run example1.stet > printed
 printf '20.0\n21.0\n' | cmp - printed
 stet run example2.stet > printed
 printf 'true\n289.0\n' | cmp - printed
+stet run example3.stet > printed
+printf '1 raised to -1.798828125\n' | cmp - printed
 
 # The package's own `never allocates` isn't checked for an importer, so this program claims it too.
 cat > update.stet <<'END'
