@@ -168,7 +168,7 @@ The demo's three runs, of 112 million cell updates each, take 0.5 s in all on on
 A field's calls on runs take 0.9 to 1.3 times as long as those on slices, by bench/runs.stet. The exception is values so tiny that they're subnormal as doubles, below about 2e-308 before or after scaling. The processor multiplies those slowly, and they took 12 times as long. A hundred million cells take about 0.06 s to update on four cores, 0.05 to 0.1 s to clip on one, 0.1 s to save or load, and 0.2 s for a census.
 
 ## What's proved, and what's tested
-**Proved,** for every format, every F64 and any 32 bits of noise. Most of these are laws in proved.stet.
+**Proved,** for every format, every F64 and any noise, which is the 32 random bits that one rounding draws. Most of these are laws in proved.stet.
 - A number widens to its exact value. Unless it's a NaN, either rounding gives it back unchanged.
 - Any other value lands on one of its own two neighbours, and keeps its sign.
 - For a value in range, the share of the noise that picks each neighbour is its closeness, to 1 in 2^32. So the mean result is the value itself, to within 2^-32 of the gap.
@@ -183,16 +183,21 @@ A field's calls on runs take 0.9 to 1.3 times as long as those on slices, by ben
 - No call panics, given an exponent width in range and slices of matching size.
 
 **Proved of fields,** for every fit and size:
-- Making, writing and nudging round each value once, with the next draw, and leave the other cells alone. Runs give the same cells and draws as single calls, and read the same values.
-- Whatever values an update's code leaves, the cells and the draws end as if each had been written in turn. That's proved for code that copies in any list of values. That the code is handed the cells' own values is only tested.
+- Making, writing and nudging round each value once, with the field's next draw, and leave the other cells alone. Runs give the same cells and draws as single calls, and read the same values.
+- An update that sets the cells to any list of values ends with the same cells and draws as writing each in turn. That your code is handed the cells' current values is only tested.
 - A census has the right counts, and the least and greatest of the finite values that the cells read as.
 - A clip moves each finite cell that reads beyond a bound to one that reads within the bounds, as close to that bound as any cell can, and never to the bits of −0. It counts them rightly. Every other cell keeps its bits, including infinities and NaNs, and the fit and the draws are unchanged. Clipping again changes nothing.
-- A clip is refused just when a bound isn't finite or no finite cell reads within the bounds, and then the field is unchanged. Which reason it gives is only tested.
-- A saved field loads as the very same field, at the same place in its draws, provided that its fit is found again from its format, offset and scale. That every fit is found again is only tested.
-- Saved bytes are refused if they're cut short, run on or have any one byte changed.
+- A clip is refused just when a bound isn't finite or the fit has no finite value within the bounds, as when the floor is above the ceiling. The field is then unchanged. Which reason it gives is only tested.
+- A saved field loads as the very same field, at the same place in its draws, provided that loading rebuilds the same fit. That it does, and so never refuses a good save, is only tested.
+- Saved bytes are refused if they're cut short, have anything after them or have any one byte changed.
 - Making a fit and loading never panic, on any input. Nor does any other call, given positions in the field, unless an update's own code does.
 
-**Where the proofs stop.** The odds count values of the noise, so they're probabilities only as far as the draws of a real run look random, which is only tested. An operation's rules are about its F64 result, which has already been rounded to F64. The proofs are about the package's source, and `stet add` doesn't prove them again in your project, though `stet prove deps` does. Which fit is chosen, and its conversions to and from your units, are only tested. Nothing is proved about the demo.
+**Those rules don't prove that a field holds the right values in your units.** These parts are only tested:
+- A new field uses the rounding and the seed that you asked for.
+- The right fit is chosen, and nothing between its ends overflows.
+- Values and changes are converted rightly to and from your units. So a cell reads exactly, writing back what you read changes no value, and any other value in range lands on one of its two neighbours.
+
+**Where the proofs stop.** The odds count values of the noise, so they're probabilities only as far as the draws of a real run look random, which is only tested. An operation's rules are about its F64 result, which has already been rounded to F64. The proofs assume that memory doesn't run out. They're about the package's source, and `stet add` doesn't prove them again in your project, though `stet prove deps` does. Nothing is proved about the demo.
 
 **Checked at run time,** where the caller doesn't prove them: the exponent's width, that two slices are the same size, and that a position or a run is inside its field. A wrong one panics.
 
