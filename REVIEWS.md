@@ -21,3 +21,22 @@ Each of these follows the tickets or NOTES.md, but could hurt a user with no war
 
 ### What's called proved
 In a scratch copy, I made seeded fields round to nearest, and made a field's nudge subtract its change. All 191 claims were still proved, though eight tests failed. README.md had said that a field rounds "with the next draw", without saying that its use of the rounding and seed that you ask for is only tested. It now says that, beside the other gaps that the rules for fields share. It also says that the proofs assume memory doesn't run out.
+
+## 2027-01-06, at 0fedbad
+**No bug found.** The code hasn't changed since the review above, so this one looked elsewhere.
+
+### What I tried
+- **Other builds.** An importing program gave the same bits as JavaScript, as Wasm, and in plain, development, smallest and release builds. It ran every operation in all 11 formats, and asked for 4,000 fits. Each of the 1,921 accepted fits made a field that was nudged, saved, loaded, updated and clipped. I didn't try ARM, macOS or Windows, whose runtimes weren't installed.
+- **Updates among other work.** Twenty updates of 5,000,001 cells saved to the same checksum as single writes, on one, three and four cores. That held in six tasks at once, inside another parallel loop, under a 1 ms deadline, and after another update had panicked or run out of processor time. The compiler refuses an update whose code reads the field itself.
+- **Restarts.** A run of 20 million cells, which updated, clipped and saved to a file at each step, was killed ten times and resumed on varying cores. It ended with the same bytes as one that never stopped. A file that was cut short was refused, with the right reason.
+- **Forged saves with good checksums.** Of 127,300 headers, loading accepted just the 33,575 that an exact model in Python allows, and each saved back to the same bytes. They covered every width with every power of two as the scale, offsets at the limits of a double, and impossible roundings.
+- **Draws that are a power of two apart,** as one cell's are from step to step. In fields of 2^10, 2^20, 2^24 and 2^27 cells, with three seeds, the cells' mean, spread and correlation with the next cell were as chance would have them.
+- **The demo's numbers.** Its columns for doubles and nearest rounding matched a separate version in C, in every row, at 4, 5, 8 and 11 exponent bits. Over 50 seeds, stochastic rounding's final error was 0.02 or 0.03 °C.
+- **Small fields, and shipping.** An update of 32 cells takes 0.2 µs. `stet release` passes, and so does `stet prove deps` in an importer's project.
+
+### For the owner to decide
+The four points above still stand. README.md names the gaps behind 1 and 2, but not how much they cost.
+
+1. **Fields that share draws look related when they aren't.** With seed 42 for both, 1,000 temperatures of 288 K (span 180 to 330) were nudged by 0.0001, and 1,000 pressures of 85,000 Pa (span 50,000 to 110,000) by 0.02, 10,000 times each. Their rounding errors had a correlation of 0.88, against −0.04 with seeds 42 and 43. An ensemble that starts from one save can't simply follow README.md's advice to give each field its own seed, since no call changes a seed. Two members loaded from one save, and nudged by 0.0001 and 0.00011, had errors with a correlation of 0.96. The way round is to read the values and make a new field. Should a loaded field be able to take a new seed?
+2. **A number that's used with the wrong format gives an ordinary-looking answer.** Half precision's 20, nudged by 0 with a bfloat16 rounder, reads 134,217,728. A field can't make this mistake, since it keeps its fit. Is README.md's warning enough?
+3. **A published copy's claims can't be assumed by its importers.** `stet publish` passes, but warns `not-assumed` for `changed_bytes_are_refused` and `other_lengths_are_refused`, and says that importers will have to prove any claim that they rely on. The gate doesn't run that check, and the claims are still proved by `stet prove deps`, in 35 s. It also says that the package has no LICENSE. Should those be settled before it's published?
