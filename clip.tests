@@ -30,6 +30,16 @@ test "a cell that was written as a bound is moved, if it was rounded past it" {
   expect field.values() == [0.030029296875, 0.030029296875, 0.5, 0.969970703125, 0.969970703125]
 }
 
+test "a floor of 0 empties the cells below it, and leaves empty ones alone" {
+  ice = Fit.by_span(0.0, 0.9)
+  var open_water = Field.filled(ice, :seeded(42), 1000, 0.0)
+  expect open_water.clip(floor: 0.0) == none_moved
+
+  var field = Field.of(ice, :nearest, [-0.01, 0.0, 0.5])
+  expect field.clip(floor: 0.0) == Clipped { raised: 1, lowered: 0 }
+  expect field.values() == [0.0, 0.0, 0.5]
+}
+
 test "-0 isn't below a floor of 0" {
   var field = Field.of(Fit.by_magnitude(1e-9, 1e-6), :nearest, [-2e-8, -0.0, 0.0, 2e-8])
   expect field.clip(floor: 0.0) == Clipped { raised: 1, lowered: 0 }

@@ -30,6 +30,13 @@ test "with no offset, a zero keeps its sign" {
     == bits_of([0.0, -0.0, 0.0, -0.0])
 }
 
+test "an empty cell reads 0, in a span that ends at 0" {
+  (low, high) = each((0.0, 0.9), (0.0, 0.03), (0.0, 7.3), (-0.9, 0.0))
+  fit = Fit.by_span(low, high)
+  expect nearest_readings(fit, [0.0]) == [0.0]
+  expect Field.filled(fit, :seeded(42), 1000, 0.0).values() == List.filled(1000, 0.0)
+}
+
 test "a seeded field draws once for each cell that it fills or nudges" {
   var field = Field.filled(kelvin(), :seeded(42), 5, 288.15)
   expect field.values() == List.filled(5, 288.1484375)
