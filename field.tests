@@ -1,3 +1,4 @@
+import random
 import ./plain
 import ./plain_fit { exactly }
 import ./samples { Cuts, pieces }
@@ -128,6 +129,39 @@ test "nothing between the ends that were asked for overflows" (a: F64, b: F64, s
     // The largest noise rounds outward whenever any can.
     expect fit.value_of(fit.format.round_with_noise(fit.number_for(value), 0xffff_ffff)).is_finite()
     expect nearest_readings(fit, [value])[0].is_finite()
+  }
+}
+
+// Writes 0 in each way, with the least and the greatest noise too, so that no draw could move it.
+fn expect_zero_reads_back(fit: Fit, seed: u64) {
+  for noise in [u32(0), 0xffff_ffff] {
+    expect fit.value_of(fit.format.round_with_noise(fit.number_for(0.0), noise)) == 0.0
+  }
+
+  for rounding in [Rounding.nearest, Rounding.seeded(seed)] {
+    var field = Field.of(fit, rounding, [0.0, -0.0, fit.lowest(), fit.highest()])
+    field.write(2, 0.0)
+    field.write_run(3, [0.0])
+    expect field.values() == List.filled(4, 0.0)
+    field.update((_, edit values) => values.fill(0.0))
+    expect field.values() == List.filled(4, 0.0)
+  }
+}
+
+test "0 reads back as 0 in any span that includes it" (a: F64, b: F64, seed: u64) {
+  (low, high) = each((0.0, b.abs()), (-a.abs(), 0.0), (-a.abs(), b.abs()))
+  fit = Fit.by_span(low, high) catch _ { return }
+  expect_zero_reads_back(fit, seed)
+}
+
+// Generated floats would mostly be round, or so unequal that 0 is next to an end.
+test "0 reads back as 0 wherever it lies in a span of any size" (seed: u64) {
+  var rng = random.new(seed)
+  for _ in 0..20 {
+    far = (1.0 + rng.float()).ldexp([-1058, rng.between(-1058, 1021), 1021][rng.below(3)])
+    near = [0.0, 5e-324, far * rng.float()][rng.below(3)]
+    expect_zero_reads_back(Fit.by_span(-near, far), seed)
+    expect_zero_reads_back(Fit.by_span(-far, near), seed)
   }
 }
 
