@@ -16,6 +16,8 @@
 10. A run that's saved and loaded, at any point, ends with the same bits as one that never stopped.
 11. A cell that a clip moves ends within my bounds, as close to the one that it crossed as the fit allows.
 12. A cell that's already within my bounds keeps its bits, so clipping again changes nothing.
+13. If 0 is one of my span's ends or lies between them, writing 0 reads back as exactly 0, with either rounding.
+14. A field that I saved with an earlier version loads with the same fit, and carries on with the same bits.
 
 ## Other rules
 - Every NaN rounds to the bits 0x7fff, so a NaN's sign and payload are lost. A value that rounds to zero keeps its sign.
@@ -26,6 +28,7 @@
 - An offset of zero is +0, and with it a field keeps the sign of a zero. Its census counts -0 as less than 0.
 - An update's pieces depend only on the field's size, and an empty field has none. The caller's code can't fail, so an update is never left half done.
 - A clip leaves a NaN's bits as they are. If it has several reasons to refuse, it gives the first of these: a bound isn't finite, the floor is above the ceiling, the fit has no value within the bounds.
+- With two exponent bits, loading takes any offset that's a multiple of scale/8192 and whose cells are all doubles, whether or not one of them is 0.
 - Loading takes any sixteen bits as a cell, including NaNs that rounding never makes.
 - With one exponent bit every finite number is a subnormal, so the format is fixed point between -2 and 2.
 - The demo's cell holds its heat in degrees, which is its temperature while it's frozen, and includes the heat that melted its ice after that.

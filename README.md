@@ -75,6 +75,8 @@ fn warm(edit air: Field) {
 
 ### Which fit
 - **By span,** for a quantity whose differences matter equally everywhere, such as temperature, sea-level pressure or a wind component. The steps are scale/8192 in the middle half of the range, and twice that outside it. The exponent has two bits, the offset is the midpoint to the nearest scale/8192, and the scale is the smallest power of two that holds both ends.
+  - If 0 is one of the ends or lies between them, it reads back as exactly 0. Where that offset would leave no cell for 0, it's the midpoint to the nearest scale/4096 instead. Either way, a tie goes to the even multiple.
+  - A loaded field has the fit that was saved, so one from an earlier version may have no cell for 0.
 - **By magnitude,** for a quantity that ranges over powers of ten, such as a mixing ratio or a concentration. Every size between the ends has about the same relative precision. Smaller values, zero and negative values can be stored too. The offset is 0, the exponent has the fewest bits that make both ends normal, and the scale is the largest that does.
 
 | Quantity | Fit | Exponent bits | Offset | Scale |
@@ -194,7 +196,7 @@ A field's calls on runs take 0.9 to 1.3 times as long as those on slices, by ben
 
 **Those rules don't prove that a field holds the right values in your units.** These parts are only tested:
 - A new field uses the rounding and the seed that you asked for.
-- The right fit is chosen, and nothing between its ends overflows.
+- The right fit is chosen, nothing between its ends overflows, and 0 reads back as 0 in a span that includes it.
 - Values and changes are converted rightly to and from your units. So a cell reads exactly, writing back what you read changes no value, and any other value in range lands on one of its two neighbours.
 
 **Where the proofs stop.** The odds count values of the noise, so they're probabilities only as far as the draws of a real run look random, which is only tested. An operation's rules are about its F64 result, which has already been rounded to F64. The proofs assume that memory doesn't run out. They're about the package's source, and `stet add` doesn't prove them again in your project, though `stet prove deps` does. Nothing is proved about the demo.
@@ -210,7 +212,8 @@ A field's calls on runs take 0.9 to 1.3 times as long as those on slices, by ben
 - Each way of making a fit gives the fit, or the refusal, that a plain version in big integers does, in plain_fit.tests. That's on generated ends, many of them at ties and at the limits of a double.
 - Every finite cell reads exactly, is written back unchanged, and a value between two lands on one of them. That's on every cell of 13 fits, from ordinary ones to the most extreme. Writing and nudging follow their formulas with the seed's draws, and nothing between generated ends overflows.
 - A clip agrees with a plain version that tries every value, on all 65,536 cells of those 13 fits, with 40 pairs of bounds each. A built program clips a hundred million cells rightly with either width of vector.
-- Saved bytes match the layout above, and loading refuses a fit that neither way could give.
+- 0 reads back as 0, with either rounding, in generated spans of every size that include it.
+- Saved bytes match the layout above, and loading refuses a fit that neither way could ever give. A field that an earlier version saved with no cell for 0 keeps its fit, and carries on with the same bits.
 - A built program's updates save to the same bytes as single writes, on one core and four and with either width of vector. Calls on runs take at most twice as long as those on slices.
 - The demo's physics matches exact solutions for conduction and thaw. Its batches and years each get their own random bits, and it notices an overflow in any column.
 - The built demo runs at full size in seconds, and its output doesn't depend on the cores or the width of the vectors.

@@ -18,6 +18,8 @@ test "a nearest field reads the closest values in the caller's units" {
   expect nearest_readings(kelvin(), [F64.nan()])[0].is_nan()
   expect nearest_readings(Fit.by_span(50_000.0, 110_000.0), [101_325.0, 101_327.0, 85_000.4])
     == [101_324.0, 101_328.0, 85_000.0]
+  expect nearest_readings(Fit.by_span(0.0, 0.9), [0.0, 0.45, 0.9])
+    == [0.0, 0.4499969482421875, 0.899993896484375]
   expect nearest_readings(Fit.by_magnitude(1e-9, 1e-6), [2e-8]) == [F64(2749.0).ldexp(-37)]
 }
 

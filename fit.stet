@@ -40,18 +40,27 @@ FitError is Shown {
   }
 }
 
-// Spreads the cells almost evenly from low to high, for a quantity such as temperature.
+// Spreads the cells almost evenly from low to high, for a quantity such as temperature. If the span
+// includes 0, a cell stands for exactly 0.
 pub fn Fit.by_span(low: F64, high: F64) -> Fit fails FitError {
+  claim never panics
+
+  Fit.centred(low, high, needs_zero: low <= 0.0 <= high)
+}
+
+fn Fit.centred(low: F64, high: F64, needs_zero: Bool) -> Fit fails FitError {
   claim never panics
 
   check_ends(low, high)
   unit_power = max(last_bit_power(low), last_bit_power(high)) - spare_bits
   (first, last) = (in_units(low, unit_power), in_units(high, unit_power))
   var shift = 0
-  while shift < coarsest_grain and not holds_ends(first, last, 1 << shift) { shift += 1 }
+  while shift < coarsest_grain and not holds_ends(first, last, 1 << shift, needs_zero) {
+    shift += 1
+  }
 
   // An F64 has the odd counts of a grain only below 2^53, and the even ones to twice that.
-  middle = midpoint_in_grains(first, last, 1 << shift)
+  middle = offset_in_grains(first, last, 1 << shift, needs_zero)
   farthest_odd = middle.abs() + if middle % 2 == 0 { fine_grains - 1 } else { max_grains }
   if farthest_odd >= 1 << 53 { fail :inexact }
 
@@ -81,13 +90,14 @@ pub fn Fit.by_magnitude(least: F64, greatest: F64) -> Fit fails FitError {
   fail :inexact
 }
 
-// Returns the fit with these parts, or none if neither way could give it. Any fit that they can
-// give is the one for its own ends, so this asks for that one and compares.
+// Returns the fit with these parts, or none if no saved field could have it. Any fit is the one for
+// its own ends, so this asks for that one and compares. A saved fit needn't have a cell for 0,
+// since earlier versions made spans without one.
 internal fn Fit.from_parts(exponent_bits: Int, offset: F64, scale: F64) -> Fit? {
   format = Format.new(try ExponentBits.of(exponent_bits))
   reach = scale * format.max_value()
   fit = (if exponent_bits == 2 {
-    Fit.by_span(offset - reach, offset + reach)
+    Fit.centred(offset - reach, offset + reach, needs_zero: false)
   } else {
     Fit.by_magnitude(scale * format.smallest_normal(), reach)
   }) catch _ {
@@ -171,15 +181,25 @@ fn in_units(end: F64, unit_power: Int) -> Units {
   if end < 0.0 { -size } else { size }
 }
 
-fn midpoint_in_grains(first: Units, last: Units, grain: Units) -> i128 {
-  require grain > 0
-
-  (first + last).div_round(2 * grain, :half_even) else panic("a grain is above zero")
-}
-
-fn holds_ends(first: Units, last: Units, grain: Units) -> Bool {
+// Returns the count that's nearest the midpoint. If 0 needs a cell and that would leave it none,
+// this returns the nearest even count.
+fn offset_in_grains(first: Units, last: Units, grain: Units, needs_zero: Bool) -> i128 {
   require 0 < grain <= 1 << coarsest_grain
 
-  middle = midpoint_in_grains(first, last, grain)
+  nearest = midpoint_in_steps(first, last, grain)
+  misses_zero = nearest.abs() > fine_grains and nearest % 2 != 0
+  if needs_zero and misses_zero { 2 * midpoint_in_steps(first, last, 2 * grain) } else { nearest }
+}
+
+fn midpoint_in_steps(first: Units, last: Units, step: Units) -> i128 {
+  require step > 0
+
+  (first + last).div_round(2 * step, :half_even) else panic("a step is above zero")
+}
+
+fn holds_ends(first: Units, last: Units, grain: Units, needs_zero: Bool) -> Bool {
+  require 0 < grain <= 1 << coarsest_grain
+
+  middle = offset_in_grains(first, last, grain, needs_zero)
   (middle - max_grains) * grain <= first and last <= (middle + max_grains) * grain
 }

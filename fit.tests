@@ -18,12 +18,34 @@ test "a span is centred on its midpoint, with the smallest scale that holds it" 
   expect Fit.by_span(1e308, 1.5e308).offset.is_near(1.25e308, 1e303)
 }
 
+test "a span that includes 0 moves its offset, if that would leave no cell for 0" {
+  expect parts(Fit.by_span(each(0.0, -0.0), 0.9)) == (2, 0.45001220703125, 0.125)
+  expect range(Fit.by_span(0.0, 0.9)) == (-0.049957275390625, 0.949981689453125)
+  expect parts(Fit.by_span(0.0, 0.03)) == (2, 0.01500034332275390625, two_to(-8))
+  expect parts(Fit.by_span(0.0, 7.3)) == (2, 3.64990234375, 1.0)
+  expect parts(Fit.by_span(-0.9, each(0.0, -0.0))) == (2, -0.45001220703125, 0.125)
+}
+
+test "an offset that moves goes to the even multiple in a tie, and may need a larger scale" {
+  expect parts(Fit.by_span(0.0, 6.000244140625)) == (2, 3.0, 1.0)
+  expect parts(Fit.by_span(0.0, 6.000732421875)) == (2, 3.00048828125, 1.0)
+  expect parts(Fit.by_span(-1.5582275390625, 6.4412841796875)) == (2, 2.44140625, 2.0)
+}
+
+test "an offset stays if there's a cell for 0 already, or the span doesn't include 0" {
+  expect parts(Fit.by_span(0.0, 0.1)) == (2, 0.049999237060546875, two_to(-6))
+  expect parts(Fit.by_span(-1.0, 1.000244140625)) == (2, two_to(-13), 0.5)
+  expect parts(Fit.by_span(-1.0, 1.0001220703125)) == (2, two_to(-14), 0.5)
+  expect parts(Fit.by_span(0.1, 0.8)) == (2, 0.4499969482421875, 0.125)
+}
+
 test "an end that's lost in an F64 sum still breaks a tie, and still has to be in range" {
   grain = two_to(-13)
   expect Fit.by_span(0.0, 6.0 + grain).offset == 3.0
   expect Fit.by_span(5e-324, 6.0 + grain).offset == 3.0 + grain
   expect Fit.by_span(0.0, 6.0 + 3.0 * grain).offset == 3.0 + 2.0 * grain
-  expect Fit.by_span(-5e-324, 6.0 + 3.0 * grain).offset == 3.0 + grain
+  expect Fit.by_span(-5e-324, 6.0 + 3.0 * grain).offset == 3.0 + 2.0 * grain
+  expect Fit.by_span(-5e-324, 6.0 + 6.0 * grain).offset == 3.0 + 2.0 * grain
   expect Fit.by_span(-5e-324, 7.99951171875).scale == 2.0
 }
 
@@ -82,6 +104,20 @@ test "a span at an edge gets the plain version's fit" (seed: u64) {
 
     expect_plain_span(ends[0], ends[1])
     expect_plain_span(-ends[1], -ends[0])
+  }
+}
+
+// From 16,384 grains the cells are two grains apart, and the last is at 32,766.
+test "a span gets the plain version's fit where 0 nears the coarser cells, or the last one" {
+  power = each(-1074, -13, 1008, 1009)
+  centre = each(16_384.0, 32_766.0)
+  for quarters in -10..=10 {
+    middle = centre + F64(quarters) / 4.0
+    for reach in [middle, 20_000.0, 32_765.0, 32_765.5, 32_766.0] {
+      (low, high) = ((middle - reach).ldexp(power), (middle + reach).ldexp(power))
+      expect_plain_span(low, high)
+      expect_plain_span(-high, -low)
+    }
   }
 }
 

@@ -51,14 +51,37 @@ pub fn PlainFit.is_exact(self) -> Bool {
   true
 }
 
+// Searches the cells on the side of the offset where 0 lies, for one that's just that far from it.
+fn PlainFit.has_cell_for_zero(self) -> Bool {
+  zero = Integer.from_int(0)
+  side = @offset.compare(zero)
+  var near = 0, far = Int(@largest_bits())
+  while near <= far {
+    magnitude = (near + far) / 2
+    found = @value(u16(if side > 0 { 0x8000 + magnitude } else { magnitude })).compare(zero)
+    if found == 0 { return true }
+    if found == side { near = magnitude + 1 } else { far = magnitude - 1 }
+  }
+
+  false
+}
+
+fn rounded_midpoint(low: F64, high: F64, step: Integer) -> Integer {
+  steps = exactly(low).add(exactly(high)).div_rounded(step.mul_int(2), :half_even)
+    else panic("a step isn't zero")
+  steps.mul(step)
+}
+
 pub fn by_span(low: F64, high: F64) -> PlainFit {
   // A range is less than 8 scales wide, so the search starts well short of the span.
   var scale_power = exactly(high).sub(exactly(low)).magnitude.bit_length() - unit_bits - 8
   loop {
-    grain = power_of_two(scale_power - 13)
-    grains = exactly(low).add(exactly(high)).div_rounded(grain.mul_int(2), :half_even)
-      else panic("a grain isn't zero")
-    fit = PlainFit { exponent_bits: 2, offset: grains.mul(grain), scale_power }
+    offset = rounded_midpoint(low, high, power_of_two(scale_power - 13))
+    var fit = PlainFit { exponent_bits: 2, offset, scale_power }
+    if low <= 0.0 <= high and not fit.has_cell_for_zero() {
+      fit.offset = rounded_midpoint(low, high, power_of_two(scale_power - 12))
+    }
+
     if fit.has_in_range(low) and fit.has_in_range(high) { return fit }
     scale_power += 1
   }

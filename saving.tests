@@ -1,4 +1,6 @@
 import codec
+import random
+import ./plain_fit { PlainFit, exactly }
 import ./samples
 
 fn five_cells() -> Field {
@@ -27,6 +29,22 @@ test "a loaded field carries on as the original does" {
   for at in 0..5 { field.nudge(at, 0.002) }
   expect List.filled_by(5, at => field.read(at))
     == [288.1484375, 288.15234375, 288.1484375, 288.1484375, 288.15234375]
+}
+
+test "a field that was saved with no cell for 0 keeps its fit, and carries on with the same bits" {
+  // An earlier version saved this from the span 0 to 0.9, with seed 42.
+  hex = "53464c440102010103[REDACTED]00c0ccdc3f000000000000c03f"
+    + "227672d427ea59a737f2bc53e163914599d9000099595004417d"
+  bytes = codec.from_hex(hex) else panic("it's hex")
+  var field = Field.load(bytes)
+  expect (field.fit.offset, field.fit.scale) == (0.4499969482421875, 0.125)
+  expect field.save() == bytes
+  expect List.filled_by(3, at => field.read(at))
+    == [0.0000152587890625, 0.4499969482421875, 0.8999786376953125]
+
+  for at in 0..3 { field.nudge(at, 0.00001) }
+  expect List.filled_by(3, at => field.read(at))
+    == [0.0000457763671875, 0.4499969482421875, 0.8999786376953125]
 }
 
 test "any field loads as it was saved" (noise: Noise?, cells: List<Small>) {
@@ -146,6 +164,24 @@ test "a fit that neither way could give is refused, though its checksum is right
   )
 
   expect Field.load(with_fit(u8(exponent_bits), offset, scale)) fails :impossible_fit
+}
+
+test "a saved offset may be any multiple of scale/8192 whose cells are doubles" (seed: u64) {
+  var rng = random.new(seed)
+  for _ in 0..20 {
+    power = [-1074, rng.between(-1074, 1010), rng.between(1008, 1010)][rng.below(3)]
+    counts = [rng.below(40_000), rng.below(1 << rng.below(54)), (1 << 53) - rng.below(40_000)]
+    offset = F64(counts[rng.below(3)] * [1, -1][rng.below(2)]).ldexp(power)
+    if not offset.is_finite() { continue }
+
+    bytes = with_fit(2, offset, F64(8192.0).ldexp(power))
+    model = PlainFit { exponent_bits: 2, offset: exactly(offset), scale_power: power + 13 }
+    if model.is_exact() {
+      expect Field.load(bytes).save() == bytes
+    } else {
+      expect Field.load(bytes) fails :impossible_fit
+    }
+  }
 }
 
 test "a forged rounding or count is refused" {
