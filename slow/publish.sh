@@ -1,0 +1,15 @@
+#!/bin/sh
+# Makes a trial release to a local folder, to check that importers can assume the package's claims.
+# It takes minutes, so the gate doesn't run it. Run it from the project's top after changing a claim.
+set -e
+
+work=$(mktemp -d)
+trap 'rm -r "$work"' EXIT
+stet publish "$work/release" smallfloat 0.0.1 2>&1 | tee "$work/report"
+grep -q '^publish: passed' "$work/report"
+
+# A release passes even with this warning.
+if grep -q -e 'not-assumed' -e 'will have to prove' "$work/report"; then
+  echo "importers can't assume the package's claims" >&2
+  exit 1
+fi
