@@ -191,7 +191,7 @@ A field's calls on runs take 0.9 to 1.3 times as long as those on slices, by ben
 - A clip moves each finite cell that reads beyond a bound to one that reads within the bounds, as close to that bound as any cell can, and never to the bits of −0. It counts them rightly. Every other cell keeps its bits, including infinities and NaNs, and the fit and the draws are unchanged. Clipping again changes nothing.
 - A clip is refused just when a bound isn't finite or the fit has no finite value within the bounds, as when the floor is above the ceiling. The field is then unchanged. Which reason it gives is only tested.
 - A saved field loads as the very same field, at the same place in its draws, provided that loading rebuilds the same fit. That it does, and so never refuses a good save, is only tested.
-- Saved bytes are refused if they're cut short, have anything after them or have any one byte changed.
+- Saved bytes are refused if they're cut short, have anything after them or have any one byte changed. That covers any bytes that a program can hold.
 - Making a fit and loading never panic, on any input. Nor does any other call, given positions in the field, unless an update's own code does.
 
 **Those rules don't prove that a field holds the right values in your units.** These parts are only tested:
@@ -199,7 +199,7 @@ A field's calls on runs take 0.9 to 1.3 times as long as those on slices, by ben
 - The right fit is chosen, nothing between its ends overflows, and 0 reads back as 0 in a span that includes it.
 - Values and changes are converted rightly to and from your units. So a cell reads exactly, writing back what you read changes no value, and any other value in range lands on one of its two neighbours.
 
-**Where the proofs stop.** The odds count values of the noise, so they're probabilities only as far as the draws of a real run look random, which is only tested. An operation's rules are about its F64 result, which has already been rounded to F64. The proofs assume that memory doesn't run out. They're about the package's source, and `stet add` doesn't prove them again in your project, though `stet prove deps` does. Nothing is proved about the demo.
+**Where the proofs stop.** The odds count values of the noise, so they're probabilities only as far as the draws of a real run look random, which is only tested. An operation's rules are about its F64 result, which has already been rounded to F64. The proofs assume that memory doesn't run out. They're about the package's source, and `stet add` doesn't prove them again in your project, though `stet prove deps` does. A program that trusts a published copy assumes its claims, and needn't prove them again. slow/publish.sh checks that with a trial release, which takes minutes and isn't in the gate. Nothing is proved about the demo.
 
 **Checked at run time,** where the caller doesn't prove them: the exponent's width, that two slices are the same size, and that a position or a run is inside its field. A wrong one panics.
 

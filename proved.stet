@@ -250,8 +250,10 @@ fn is_refused(bytes: [u8]) -> Bool {
   false
 }
 
-// Saved bytes are refused if any one of them is changed.
+// Saved bytes are refused if any one of them is changed. A proof's lists can be of any size, so
+// this law and the next ask for one that a program can hold.
 pub proof fn changed_bytes_are_refused(field: Field, bytes: [u8], at: Int, byte: u8) {
+  require bytes.size <= Size.max_items()
   require field.is_saved_as(bytes), 0 <= at < bytes.size, byte != bytes[at]
 
   spec changed = bytes.with_item_at(at, byte)
@@ -263,7 +265,7 @@ pub proof fn changed_bytes_are_refused(field: Field, bytes: [u8], at: Int, byte:
 
 // They're also refused if they're cut short anywhere, or if anything follows them.
 pub proof fn other_lengths_are_refused(field: Field, bytes: [u8], size: Size) {
-  require size < bytes.size
+  require size < bytes.size <= Size.max_items()
 
   claim if field.is_saved_as(bytes) { is_refused(bytes[..size]) }
   claim if field.is_saved_as(bytes[..size]) { is_refused(bytes) }
