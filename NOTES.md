@@ -21,7 +21,7 @@
 
 ## Other rules
 - Every NaN rounds to the bits 0x7fff, so a NaN's sign and payload are lost. A value that rounds to zero keeps its sign.
-- A stochastic rounder uses one draw for each value, even an exact one. A stream depends on its parent's seed and its index, and not on what the parent has drawn. So asking for the same index again repeats its draws, and each step of a model needs its own, as in `rounder.stream(step).stream(piece)`.
+- A stochastic rounder uses one draw for each value, even an exact one. A stream depends on its parent's seed and its index, and not on what the parent has drawn.
 - An operation's result is rounded to F64 before it's rounded to the format. So with nearest rounding, a `nudge`, or a field's write, that ends within F64's precision of a tie counts as that tie.
 - A rounder or a field may be copied, and the copy repeats its draws.
 - A fit is refused if the scale or the width that its rule picks has a cell that isn't a double, even where a coarser one would do. Magnitudes that are too far apart for 11 exponent bits are refused for the same reason.

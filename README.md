@@ -35,8 +35,9 @@ A number is a `Small`, whose one field is `bits: u16`. It doesn't record its for
 | `rounder.add(a, b)`, `subtract`, `multiply`, `divide`, `sqrt(a)` | Work in F64, and round the result. |
 | `rounder.nudge(a, change)` | Adds an F64, which may be far too small for the format. |
 | `format.widen_all(smalls, edit values)`, `rounder.round_all(values, edit smalls)`, `rounder.nudge_all(edit smalls, changes)` | Give the same results for whole slices, with vector code. The two slices must be the same size. |
-| `rounder.stream(index)` | Returns an independent rounder for one piece of a parallel job. Don't copy a rounder for that, since a copy repeats its random bits. |
+| `rounder.stream(index)` | Returns an independent rounder for one piece of a parallel job. Don't copy a rounder for that, since a copy repeats its random bits. **So does asking for the same index again,** as below. |
 
+- **Each step needs its own stream.** `stream` starts from the same draws whenever it's given the same index, so the same cells round up at every step, with no warning. Nudge the example's cells with `rounder.stream(0)`, asked for afresh each time, and instead of ending near 21, 995 of them stay at 20 and one reaches 128. Ask for `rounder.stream(step).stream(piece)`, or make each piece's stream once and keep it for the whole run.
 - **The layout** is IEEE 754's, with signed zeros, subnormals, infinities and NaNs.
 - **Stochastic rounding** adds 32 random bits from SplitMix64 below the kept part, and truncates. So the odds are right to 1 in 2^32, and a change of less than 2^-32 of the gap between two numbers can still be lost.
 - **Overflow** gives an infinity, which counts as the neighbour one step above the largest value.
@@ -95,12 +96,16 @@ Ask for all the room that a run may need, since a value beyond the range overflo
 | `field.fit`, `size()` | Describe a field. |
 | `field.read(at)`, `write(at, value)`, `nudge(at, change)` | Use one cell. Writing rounds (value − offset)/scale, and nudging rounds number + change/scale, both worked in doubles. So a nudge keeps a change that adding to the value would lose. |
 | `field.read_run(start, edit values)`, `write_run(start, values)`, `nudge_run(start, changes)` | Give the same results for a run of cells, with vector code and no allocation. |
-| `field.update((start, edit values) => …)` | Hands your code the field in pieces of up to 1,024 values, on all cores, and writes back what it leaves. Your code can read what it captures, but can't change it or fail. To read neighbouring cells, capture a copy of the field. |
+| `field.update((start, edit values) => …)` | Hands your code the field in pieces of up to 1,024 values, on all cores, and writes back what it leaves. Your code can read what it captures, but can't change it or fail. To read neighbouring cells, capture a copy of the field, and update the original. **It loses a change that's too small to alter the value as a double,** as below. |
 | `field.clip(floor, ceiling)` | Pulls every finite cell within the bounds, and returns the counts `raised` and `lowered`. Either bound may be left out, or both. |
 | `field.census()` | Returns the counts `nans` and `infinities`, and the `least` and `greatest` finite values, or none. |
 | `field.save()`, `Field.load(bytes)` | Turn a field into bytes and back. Loading fails with a `LoadError` that says what's wrong. |
 
-A seeded field uses the draws of `Rounder.stochastic` with its seed, one for each value that's made, written or nudged, in order. An update counts as writing every cell. A copy of a field repeats its draws, and so does another field with the same seed, so give each field its own.
+A seeded field uses the draws of `Rounder.stochastic` with its seed, one for each value that's made, written or nudged, in order. An update counts as writing every cell. Another field with the same seed repeats those draws, so give each field its own.
+
+Two mistakes spoil a run with no warning:
+- **Starting each step from a fresh copy of one field.** A copy repeats its draws, so the same cells round up at every step, as with a repeated stream. Most never move, and a few run away. Keep one field for the whole run, make every change to that one, and only read its copies.
+- **Adding a tiny change in an update.** Your code adds in doubles, so a change that's too small to alter the value is gone before it's rounded, and one that's only a little larger is distorted. With the span 1e9 to 1e9 + 1 and seed 42, adding 1e-8 in each of 10,000 updates leaves the mean where it was, while nudges raise it by 0.0000986. Use `nudge` or `nudge_run` for such a change. Reading a cell and writing the sum loses it too.
 
 ### Clipping
 To keep a quantity within its physical bounds, clip the field after each step. Setting values to the bound in an update doesn't hold, since the bound is then rounded, and may land outside.

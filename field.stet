@@ -159,6 +159,7 @@ pub fn Field.nudge_run(edit self, start: Int, changes: [F64]) {
 
 // Calls `change(start, edit values)` for each piece of the field, on all cores, and writes back the
 // values that it leaves. The cells and the draws end as if each cell had been written in turn.
+// A change that's too small to alter a value as an F64 is lost here, and needs a nudge.
 pub fn Field.update(edit self, change: pure fn(Size, edit [F64])) {
   claim @has_touched(old self, 0, @size())
 

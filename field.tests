@@ -223,6 +223,18 @@ test "a change survives that an F64 would lose beside the cell's value" {
   expect (mean - 0.0001).abs() <= 0.00001
 }
 
+test "an update loses a change that's too small to alter the value as an F64" {
+  set_time_limit(120s)
+  var field = Field.filled(Fit.by_span(1e9, 1e9 + 1.0), :seeded(42), 1000, 1e9 + 0.5)
+  for _ in 0..10_000 {
+    field.update((_, edit values) => {
+      for edit value in values { value += 1e-8 }
+    })
+  }
+
+  expect field.values() == List.filled(1000, 1e9 + 0.5)
+}
+
 test "a census counts the NaNs and infinities, and finds the ends of the rest" {
   values = [288.15, 180.0, 330.0, 255.001953125, 255.005859375, 400.0, 100.0, F64.nan()]
   expect Field.of(kelvin(), :nearest, values).census()

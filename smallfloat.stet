@@ -48,7 +48,8 @@ pub fn Rounder.stochastic(format: Format, seed: u64) -> Rounder {
 }
 
 // Returns a rounder like this one with independent draws, for one piece of a parallel job. It
-// depends only on the seed and the index, and it has streams of its own.
+// depends only on the seed and the index, and it has streams of its own. Asking for an index again
+// repeats its draws, so each step of a model needs its own, as in `stream(step).stream(piece)`.
 pub fn Rounder.stream(self, index: u64) -> Rounder {
   claim never panics
 

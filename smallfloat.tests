@@ -125,6 +125,30 @@ test "small increments stall with nearest rounding, and survive with stochastic"
   expect (half.widen(moving) - 30.0).abs() < 1.2
 }
 
+// Nudges 1,000 cells of 20 by 0.0001, 10,000 times, and asks for a stream afresh at each step.
+fn nudged_with_streams(index_for: fn(Int) -> u64) -> List<F64> {
+  half = Format.new(5)
+  var cells = List.filled(1000, half.round_nearest(20.0))
+  changes = List.filled(1000, 0.0001)
+  for step in 0..10_000 {
+    var stream = Rounder.stochastic(half, 42).stream(index_for(step))
+    stream.nudge_all(edit cells, changes)
+  }
+
+  cells.map(cell => half.widen(cell))
+}
+
+test "asking for the same stream at every step spoils a run, and one for each step doesn't" {
+  set_time_limit(120s)
+  spoiled = nudged_with_streams(_ => 0)
+  expect spoiled.count(value => value == 20.0) == 995 and spoiled.max() == 128.0
+
+  // A cell's standard deviation is 0.125.
+  sound = nudged_with_streams(step => u64(step))
+  expect sound.all(value => (value - 21.0).abs() < 0.6)
+  expect (sound.sum() / 1000.0 - 21.0).abs() < 0.02
+}
+
 test "slices get the same results however they're cut" (
   width: ExponentBits,
   seed: u64,
