@@ -77,7 +77,7 @@ fn warm(edit air: Field) {
 ### Which fit
 - **By span,** for a quantity whose differences matter equally everywhere, such as temperature, sea-level pressure or a wind component. The steps are scale/8192 in the middle half of the range, and twice that outside it. The exponent has two bits, the offset is the midpoint to the nearest scale/8192, and the scale is the smallest power of two that holds both ends.
   - If 0 is one of the ends or lies between them, it reads back as exactly 0. Where that offset would leave no cell for 0, it's the midpoint to the nearest scale/4096 instead. Either way, a tie goes to the even multiple.
-  - A loaded field has the fit that was saved, so one from an earlier version may have no cell for 0.
+  - A loaded field has the fit that was saved, so one from an earlier version may have no cell for 0. To give it one, copy its values as under [Ensembles](#ensembles), but into a field with a new fit, which rounds them again.
 - **By magnitude,** for a quantity that ranges over powers of ten, such as a mixing ratio or a concentration. Every size between the ends has about the same relative precision. Smaller values, zero and negative values can be stored too. The offset is 0, the exponent has the fewest bits that make both ends normal, and the scale is the largest that does.
 
 | Quantity | Fit | Exponent bits | Offset | Scale |
@@ -99,7 +99,7 @@ Ask for all the room that a run may need, since a value beyond the range overflo
 | `field.update((start, edit values) => …)` | Hands your code the field in pieces of up to 1,024 values, on all cores, and writes back what it leaves. Your code can read what it captures, but can't change it or fail. To read neighbouring cells, capture a copy of the field, and update the original. **It loses a change that's too small to alter the value as a double,** as below. |
 | `field.clip(floor, ceiling)` | Pulls every finite cell within the bounds, and returns the counts `raised` and `lowered`. Either bound may be left out, or both. |
 | `field.census()` | Returns the counts `nans` and `infinities`, and the `least` and `greatest` finite values, or none. |
-| `field.save()`, `Field.load(bytes)` | Turn a field into bytes and back. Loading fails with a `LoadError` that says what's wrong. |
+| `field.save()`, `Field.load(bytes)` | Turn a field into bytes and back. Loading fails with a `LoadError` that says what's wrong. **Fields that are loaded from the same bytes share their draws,** so see [Ensembles](#ensembles) to start several from one save. |
 
 A seeded field uses the draws of `Rounder.stochastic` with its seed, one for each value that's made, written or nudged, in order. An update counts as writing every cell. Another field with the same seed repeats those draws, so give each field its own.
 
@@ -125,6 +125,37 @@ fn main() {
 - −0 and 0 compare as equal, and a cell that's moved never holds −0.
 - A clip does the same with either rounding, uses no draws and allocates nothing. The field doesn't remember the bounds.
 - It fails with a `ClipError`, and changes nothing, if a bound isn't finite, the floor is above the ceiling, or the fit has no finite value within the bounds. Otherwise they may be equal, or beyond the fit's range.
+
+### Ensembles
+A loaded field carries on with the draws that were saved. So members of an ensemble that are loaded from the same bytes round alike, with no warning: two that should have been unrelated had rounding errors with a correlation of 0.96. No call changes a field's seed, so make each member as a new field, and copy the values in.
+
+```stet
+import local/smallfloat { Field, Fit }
+
+// Returns a field with the same fit and values, and its own seed.
+fn member_from(saved: Field, seed: u64) -> Field {
+  var member = Field.filled(saved.fit, :seeded(seed), saved.size(), saved.fit.offset)
+  member.update((start, edit values) => saved.read_run(start, edit values))
+  member
+}
+
+fn main() {
+  bytes = Field.filled(Fit.by_span(180.0, 330.0), :seeded(42), 1000, 288.0).save()
+  saved = Field.load(bytes)
+  for (seed, change) in [(43, 0.0001), (44, 0.00011)] {
+    var member = member_from(saved, u64(seed))
+    for _ in 0..10_000 {
+      for at in 0..member.size() { member.nudge(at, change) }
+    }
+
+    var total = 0.0
+    for at in 0..member.size() { total += member.read(at) }
+    Console.print((total / 1000.0).to_fixed(1))  // 289.0, and then 289.1
+  }
+}
+```
+
+Each member starts with exactly the saved values, since it has the saved fit. The update copies them a piece at a time, so the whole field is never held as doubles. Give each member a seed that no other has, and that the saved run didn't use.
 
 ### The saved bytes
 A field of n cells takes 2n + 52 bytes. Numbers are little-endian.
@@ -219,6 +250,7 @@ A field's calls on runs take 0.9 to 1.3 times as long as those on slices, by ben
 - A clip agrees with a plain version that tries every value, on all 65,536 cells of those 13 fits, with 40 pairs of bounds each. A built program clips a hundred million cells rightly with either width of vector.
 - 0 reads back as 0, with either rounding, in generated spans of every size that include it.
 - Saved bytes match the layout above, and loading refuses a fit that neither way could ever give. A field that an earlier version saved with no cell for 0 keeps its fit, and carries on with the same bits.
+- An ensemble's member starts with exactly the saved values, on all 65,536 cells of those 13 fits, and two members with their own seeds have unrelated errors.
 - A built program's updates save to the same bytes as single writes, on one core and four and with either width of vector. Calls on runs take at most twice as long as those on slices.
 - The demo's physics matches exact solutions for conduction and thaw. Its batches and years each get their own random bits, and it notices an overflow in any column.
 - The built demo runs at full size in seconds, and its output doesn't depend on the cores or the width of the vectors.

@@ -94,6 +94,50 @@ test "a run that's saved and loaded after every step ends with the same bits" (
   expect resumed == steady
 }
 
+// This is how README.md makes a member of an ensemble.
+fn member_from(saved: Field, seed: u64) -> Field {
+  var member = Field.filled(saved.fit, :seeded(seed), saved.size(), saved.fit.offset)
+  member.update((start, edit values) => saved.read_run(start, edit values))
+  member
+}
+
+test "a member of an ensemble starts with exactly the saved values, whatever they are" {
+  cells = List.filled_by(0x10000, bits => Small { bits: u16(bits) })
+  saved = Field { ..Field.of(each(samples.fits()), :seeded(42), []), cells }
+  member = member_from(saved, 43)
+  for at in 0..saved.size() { expect member.read(at).bits() == saved.read(at).bits() }
+}
+
+// Returns the values after 10,000 nudges.
+fn nudged_values(take field: Field, change: F64) -> List<F64> {
+  changes = List.filled(field.size(), change)
+  for _ in 0..10_000 { field.nudge_run(0, changes) }
+  List.filled_by(field.size(), at => field.read(at))
+}
+
+fn mean(values: [F64]) -> F64 { values.sum() / F64(values.size) }
+
+fn covariance(xs: [F64], ys: [F64]) -> F64 {
+  (x_mean, y_mean) = (mean(xs), mean(ys))
+  mean(List.filled_by(xs.size, at => (xs[at] - x_mean) * (ys[at] - y_mean)))
+}
+
+fn correlation(xs: [F64], ys: [F64]) -> F64 {
+  covariance(xs, ys) / (covariance(xs, xs) * covariance(ys, ys)).sqrt()
+}
+
+test "members with their own seeds are unrelated, and ones that are only loaded aren't" {
+  set_time_limit(120s)
+  bytes = Field.filled(Fit.by_span(180.0, 330.0), :seeded(42), 1000, 288.0).save()
+  first = nudged_values(member_from(Field.load(bytes), 43), 0.0001)
+  second = nudged_values(member_from(Field.load(bytes), 44), 0.00011)
+  expect (mean(first) - 289.0).abs() <= 0.01 and (mean(second) - 289.1).abs() <= 0.01
+  expect correlation(first, second).abs() < 0.15
+
+  loaded = [0.0001, 0.00011].map(change => nudged_values(Field.load(bytes), change))
+  expect correlation(loaded[0], loaded[1]).to_fixed(2) == "0.96"
+}
+
 test "bytes that are cut short or run on are refused" {
   bytes = five_cells().save()
   for size in 0..bytes.size { expect Field.load(bytes[..size]) fails :cut_short }

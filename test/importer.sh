@@ -18,6 +18,8 @@ stet run example2.stet > printed
 printf 'true\n289.0\n' | cmp - printed
 stet run example3.stet > printed
 printf '1 raised to -1.798828125\n' | cmp - printed
+stet run example4.stet > printed
+printf '289.0\n289.1\n' | cmp - printed
 
 # The package's own `never allocates` isn't checked for an importer, so this program claims it too.
 cat > update.stet <<'END'
