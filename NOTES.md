@@ -1,7 +1,7 @@
 # Notes
 
 ## Open questions
-- Should a clip pull in a cell that has overflowed? The ticket moves any cell beyond a bound, and an infinity is beyond it, but that would turn an overflow into an ordinary number, against rule 6. The ticket doesn't name that rule, so it's kept: a clip leaves infinities as they are and doesn't count them, and a census still shows them.
+None.
 
 ## Rules that must always hold
 1. A value that my format can represent comes back unchanged, with either rounding and any random bits.

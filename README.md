@@ -121,7 +121,7 @@ fn main() {
 ```
 
 - A cell below the floor becomes the fit's least value at or above it, and a cell above the ceiling becomes its greatest value at or below it. Other cells keep their bits.
-- **Infinities and NaNs stay as they are,** and aren't counted, so a clip never hides an overflow from a census. Ask for a fit that has room for your overshoots.
+- **Infinities and NaNs stay as they are,** and aren't counted, so a clip never hides an overflow from a census. A fit may have almost no room beyond its ends: the span 0 to 1,000 only reaches from about −12 to 1,012, and some spans have none. So ask for ends that include your overshoots.
 - −0 and 0 compare as equal, and a cell that's moved never holds −0.
 - A clip does the same with either rounding, uses no draws and allocates nothing. The field doesn't remember the bounds.
 - It fails with a `ClipError`, and changes nothing, if a bound isn't finite, the floor is above the ceiling, or the fit has no finite value within the bounds. Otherwise they may be equal, or beyond the fit's range.
