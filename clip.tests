@@ -76,6 +76,16 @@ test "a clip that's refused says why, and changes nothing" {
   expect field.save() == before
 }
 
+fn refusal_text(floor: F64, ceiling: F64) -> Text? {
+  var field = Field.of(percent(), :nearest, [0.5])
+  _ = field.clip(floor, ceiling) catch reason { return "{reason}" }
+  none
+}
+
+test "a refusal to clip says why in words" {
+  expect refusal_text(0.6, 0.4) == "a clip's floor can't be above its ceiling"
+}
+
 test "bounds may be beyond the range, left out or equal" {
   var field = Field.of(percent(), :nearest, [-3.0, 42.5, 104.0])
   expect (field.fit.lowest(), field.fit.highest()) == (-13.99609375, 113.99609375)

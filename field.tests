@@ -1,3 +1,4 @@
+import codec
 import random
 import ./plain
 import ./plain_fit { exactly }
@@ -197,6 +198,21 @@ test "runs get the results of single calls, however they're cut" (seed: u64, cut
   expect bits_of(found) == bits_of(single.values())
 }
 
+fn Field.saved_checksum(self) -> Text { codec.hex(@save().last_items(4)) }
+
+test "a run of over two batches is nudged with its seed's draws, and an empty run uses none" {
+  var field = Field.filled(kelvin(), :seeded(42), 515, 288.0)
+  field.nudge_run(1, List.filled(513, 0.001))
+  expect field.values().count(value => value == 288.00390625) == 136
+  expect field.values().count(value => value == 288.0) == 379
+  expect field.saved_checksum() == "70c43b36"
+
+  before = field.save()
+  field.nudge_run(515, [])
+  field.write_run(515, [])
+  expect field.save() == before
+}
+
 test "filling a field is the same as making it from that many values" (seed: u64) {
   count = each(0, 1, 255, 256, 257, 1000)
   expect Field.filled(kelvin(), :seeded(seed), count, 288.15)
@@ -293,6 +309,17 @@ test "an update that leaves its values changes none, and still uses its draws" (
   rewritten.write_run(0, before)
   expect bits_of(updated.values()) == bits_of(before)
   expect updated == rewritten
+}
+
+test "an update reads its neighbours from a captured copy, even across pieces" {
+  var field = Field.of(Fit.by_span(0.0, 4096.0), :seeded(42), List.filled_by(2050, at => F64(at)))
+  before = copy field
+  field.update((start, edit values) => {
+    for at, edit value in values { value = before.read((start + at - 1).floor_mod(2050)) }
+  })
+
+  expect [0, 1, 1024, 2049].map(at => field.read(at)) == [2049.0, 0.0, 1023.0, 2048.0]
+  expect field.saved_checksum() == "edb45c69"
 }
 
 test "an update's pieces cover the field, and an empty field has none" {

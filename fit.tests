@@ -158,6 +158,18 @@ test "magnitudes are refused with their reason" {
   expect Fit.by_magnitude(5e-324, F64.max_value()) fails :inexact
 }
 
+fn refusal_text(least: F64, greatest: F64) -> Text? {
+  _ = Fit.by_magnitude(least, greatest) catch reason { return "{reason}" }
+  none
+}
+
+test "a refusal of magnitudes gives its first reason in words" {
+  expect refusal_text(-1.0, F64.infinity()) == "a fit's ends must be finite"
+  expect refusal_text(-1.0, -2.0) == "a fit's first end must be below its second"
+  expect refusal_text(0.0, 1.0) == "a fit's magnitudes must be above zero"
+  expect refusal_text(1e-200, 1e200) == "some of the fit's cells wouldn't be exactly doubles"
+}
+
 fn expect_plain_magnitudes(least: F64, greatest: F64) {
   if not least.is_finite() or not greatest.is_finite() {
     expect Fit.by_magnitude(least, greatest) fails :not_finite

@@ -31,11 +31,15 @@ test "a loaded field carries on as the original does" {
     == [288.1484375, 288.15234375, 288.1484375, 288.1484375, 288.15234375]
 }
 
-test "a field that was saved with no cell for 0 keeps its fit, and carries on with the same bits" {
-  // An earlier version saved this from the span 0 to 0.9, with seed 42.
+// An earlier version saved this from the span 0 to 0.9, with seed 42.
+fn saved_with_no_cell_for_zero() -> List<u8> {
   hex = "53464c440102010103[REDACTED]00c0ccdc3f000000000000c03f"
     + "227672d427ea59a737f2bc53e163914599d9000099595004417d"
-  bytes = codec.from_hex(hex) else panic("it's hex")
+  codec.from_hex(hex) else panic("it's hex")
+}
+
+test "a field that was saved with no cell for 0 keeps its fit, and carries on with the same bits" {
+  bytes = saved_with_no_cell_for_zero()
   var field = Field.load(bytes)
   expect (field.fit.offset, field.fit.scale) == (0.4499969482421875, 0.125)
   expect field.save() == bytes
@@ -45,6 +49,16 @@ test "a field that was saved with no cell for 0 keeps its fit, and carries on wi
   for at in 0..3 { field.nudge(at, 0.00001) }
   expect List.filled_by(3, at => field.read(at))
     == [0.0000457763671875, 0.4499969482421875, 0.8999786376953125]
+}
+
+test "a field with no cell for 0 is clipped past 0, and its copy in a new fit has one" {
+  var saved = Field.load(saved_with_no_cell_for_zero())
+  var refitted = Field.filled(Fit.by_span(0.0, 0.9), :nearest, saved.size(), 0.0)
+  refitted.update((start, edit values) => saved.read_run(start, edit values))
+  expect List.filled_by(3, at => refitted.read(at)) == [0.0, 0.4499969482421875, 0.89996337890625]
+
+  expect saved.clip(ceiling: 0.0) == Clipped { raised: 0, lowered: 3 }
+  expect List.filled_by(3, at => saved.read(at)) == List.filled(3, -0.0000152587890625)
 }
 
 test "any field loads as it was saved" (noise: Noise?, cells: List<Small>) {
@@ -166,6 +180,13 @@ test "bytes with any one changed are refused" {
 fn refusal(bytes: [u8]) -> LoadError? {
   _ = Field.load(bytes) catch reason { return reason }
   none
+}
+
+fn refusal_text(bytes: [u8]) -> Text? { refusal(bytes).map(reason => "{reason}") }
+
+test "a refusal to load says why in words" {
+  expect refusal_text([]) == "the saved field is shorter than it should be"
+  expect refusal_text(List.filled(52, u8(0))) == "these bytes aren't a saved field"
 }
 
 // Returns saved bytes with something else at one place, and a checksum to match.

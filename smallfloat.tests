@@ -125,6 +125,15 @@ test "small increments stall with nearest rounding, and survive with stochastic"
   expect (half.widen(moving) - 30.0).abs() < 1.2
 }
 
+test "a slice of over two batches is nudged with its seed's draws" {
+  half = Format.new(5)
+  var rounder = Rounder.stochastic(half, 42)
+  var cells = List.filled(513, rounder.round(20.0))
+  rounder.nudge_all(edit cells, List.filled(513, 0.004))
+  expect cells.count(cell => half.widen(cell) == 20.015625) == 150
+  expect cells.count(cell => half.widen(cell) == 20.0) == 363
+}
+
 // Nudges 1,000 cells of 20 by 0.0001, 10,000 times, and asks for a stream afresh at each step.
 fn nudged_with_streams(index_for: fn(Int) -> u64) -> List<F64> {
   half = Format.new(5)
