@@ -258,26 +258,5 @@ simd fn nudge_cells(fit: Fit, edit rounder: Rounder, edit cells: [Small], change
   claim rounder == (old rounder).after(changes.size)
 
   simd512.enable()
-  var sums = [0.0; batch_size]
-  for start in 0..cells.size by batch_size {
-    invariant rounder == (old rounder).after(start)
-
-    // The batches before this one are nudged, and the rest are untouched.
-    invariant every at in 0..start {
-      cells[at] == (old rounder).after(at).peek(fit.nudged((old cells)[at], changes[at]))
-    }
-
-    invariant every at in start..cells.size { cells[at] == (old cells)[at] }
-
-    size = min(batch_size, cells.size - start)
-    edit batch = cells[start..start + size]
-    for at, change in changes[start..start + size] { sums[at] = fit.nudged(batch[at], change) }
-    rounder.round_all(sums[..size], edit batch)
-    proof roundings_add_up(old rounder, start, size)
-    prove every at in start..start + size {
-      cells[at] == (old rounder).after(at).peek(fit.nudged((old cells)[at], changes[at]))
-    } by {
-      roundings_add_up(old rounder, start, at - start)
-    }
-  }
+  rounder.round_sums(edit cells, changes, (cell, change) => fit.nudged(cell, change))
 }

@@ -210,24 +210,43 @@ pub simd fn Rounder.nudge_all(edit self, edit smalls: [Small], changes: [F64]) {
 
   simd512.enable()
   format = @format
+  @round_sums(edit smalls, changes, (small, change) => format.widen(small) + change)
+}
+
+// Replaces each number with the rounding of its sum with the change in the same position. The
+// caller does the adding, since a field's changes are in its own units.
+inline fn Rounder.round_sums(
+  edit self,
+  edit smalls: [Small],
+  changes: [F64],
+  sum: pure fn(Small, F64) -> F64,
+) {
+  require smalls.size == changes.size
+
+  claim every at, change in changes {
+    smalls[at] == (old self).after(at).peek(sum((old smalls)[at], change))
+  }
+
+  claim self == (old self).after(changes.size)
+
   var sums = [0.0; batch_size]
   for start in 0..smalls.size by batch_size {
     invariant self == (old self).after(start)
 
     // The batches before this one are nudged, and the rest are untouched.
     invariant every at in 0..start {
-      smalls[at] == (old self).after(at).peek(format.widen((old smalls)[at]) + changes[at])
+      smalls[at] == (old self).after(at).peek(sum((old smalls)[at], changes[at]))
     }
 
     invariant every at in start..smalls.size { smalls[at] == (old smalls)[at] }
 
     size = min(batch_size, smalls.size - start)
     edit batch = smalls[start..start + size]
-    for at, change in changes[start..start + size] { sums[at] = format.widen(batch[at]) + change }
+    for at, change in changes[start..start + size] { sums[at] = sum(batch[at], change) }
     @round_all(sums[..size], edit batch)
     proof roundings_add_up(old self, start, size)
     prove every at in start..start + size {
-      smalls[at] == (old self).after(at).peek(format.widen((old smalls)[at]) + changes[at])
+      smalls[at] == (old self).after(at).peek(sum((old smalls)[at], changes[at]))
     } by {
       roundings_add_up(old self, start, at - start)
     }
