@@ -1,8 +1,7 @@
 import random
-import ./samples
+import ./samples { kelvin }
 
 fn percent() -> Fit { Fit.by_span(0.0, 100.0) }
-fn Field.values(self) -> List<F64> { List.filled_by(@size(), at => @read(at)) }
 
 const none_moved = Clipped { raised: 0, lowered: 0 }
 
@@ -97,7 +96,7 @@ test "bounds may be beyond the range, left out or equal" {
 }
 
 test "a clip uses no draws, and the field doesn't remember its bounds" {
-  var original = Field.filled(Fit.by_span(180.0, 330.0), :seeded(42), 5, 288.15)
+  var original = Field.filled(kelvin(), :seeded(42), 5, 288.15)
   expect original.clip(ceiling: 288.0) == Clipped { raised: 0, lowered: 5 }
   expect original.values() == List.filled(5, 288.0)
 
@@ -111,12 +110,6 @@ test "a clip doesn't hide an overflow or a NaN" {
   expect field.clip(0.0, 100.0) == Clipped { raised: 1, lowered: 1 }
   expect field.values()[..2] == [-F64.infinity(), F64.infinity()]
   expect field.census() == Census { nans: 1, infinities: 2, least: 0.0, greatest: 100.0 }
-}
-
-// Returns a field with every sixteen bits as a cell, including the NaNs that only loading makes.
-fn every_cell(fit: Fit, rounding: Rounding) -> Field {
-  cells = List.filled_by(0x10000, bits => Small { bits: u16(bits) })
-  Field { ..Field.of(fit, rounding, []), cells }
 }
 
 // A slow and obvious clip, which tries all of the fit's values. It returns none for a refusal.

@@ -2,10 +2,8 @@ import codec
 import random
 import ./plain
 import ./plain_fit { exactly }
-import ./samples { Cuts, pieces }
+import ./samples { Cuts, kelvin, pieces }
 
-fn kelvin() -> Fit { Fit.by_span(180.0, 330.0) }
-fn Field.values(self) -> List<F64> { List.filled_by(@size(), at => @read(at)) }
 fn bits_of(values: [F64]) -> List<u64> { values.map(value => value.bits()) }
 
 fn nearest_readings(fit: Fit, values: [F64]) -> List<F64> {
@@ -48,7 +46,7 @@ test "a seeded field draws once for each cell that it fills or nudges" {
   expect field.values() == [288.1484375, 288.15234375, 288.1484375, 288.1484375, 288.15234375]
 }
 
-test "single calls round what the ticket's formulas give, with the seed's draws" (seed: u64) {
+test "single calls convert to the fit's numbers, and round with the seed's draws" (seed: u64) {
   fit = each(samples.fits())
   rounding = each(Rounding.nearest, Rounding.seeded(seed))
   width = fit.format.exponent_bits
@@ -86,7 +84,7 @@ fn every_finite_cell(fit: Fit, rounding: Rounding) -> Field {
     Small { bits: u16(if at < count { 0x8000 + count - 1 - at } else { at - count }) }
   })
 
-  Field { ..Field.of(fit, rounding, []), cells }
+  field_with_cells(fit, rounding, cells)
 }
 
 test "every finite cell reads exactly" {
@@ -178,8 +176,7 @@ test "a copy of a field repeats its draws" (seed: u64) {
 }
 
 test "runs get the results of single calls, however they're cut" (seed: u64, cuts: Cuts) {
-  fits = samples.fits()
-  fit = fits[Int(seed % u64(fits.size))]
+  fit = samples.fit_for(seed)
   values = samples.values_for(fit, seed, 400)
   changes = values.reversed().map(value => (value - fit.offset) / 7.0)
   var bulk = Field.filled(fit, each(Rounding.nearest, Rounding.seeded(seed)), values.size, 0.0)
@@ -219,24 +216,20 @@ test "filling a field is the same as making it from that many values" (seed: u64
     == Field.of(kelvin(), :seeded(seed), List.filled(count, 288.15))
 }
 
-// Nudges 1,000 cells 10,000 times, and returns how far each has risen.
-fn rises(fit: Fit, rounding: Rounding, start: F64, change: F64) -> List<F64> {
-  var field = Field.filled(fit, rounding, 1000, start)
-  changes = List.filled(1000, change)
-  for _ in 0..10_000 { field.nudge_run(0, changes) }
-  field.values().map(value => value - start)
-}
-
 test "small changes stall in a nearest field, and survive in a seeded one" {
   set_time_limit(120s)
-  expect rises(kelvin(), :nearest, 288.0, 0.0001).all(rise => rise == 0.0)
-  expect (rises(kelvin(), :seeded(42), 288.0, 0.0001).sum() / 1000.0 - 1.0).abs() <= 0.01
+  stalled = nudged_values(Field.filled(kelvin(), :nearest, 1000, 288.0), 0.0001)
+  moved = nudged_values(Field.filled(kelvin(), :seeded(42), 1000, 288.0), 0.0001)
+  expect stalled == List.filled(1000, 288.0)
+  expect (mean(moved) - 289.0).abs() <= 0.01
 }
 
 test "a change survives that an F64 would lose beside the cell's value" {
   set_time_limit(120s)
-  mean = rises(Fit.by_span(1e9, 1e9 + 1.0), :seeded(42), 1e9 + 0.5, 1e-8).sum() / 1000.0
-  expect (mean - 0.0001).abs() <= 0.00001
+  start = 1e9 + 0.5
+  field = Field.filled(Fit.by_span(1e9, 1e9 + 1.0), :seeded(42), 1000, start)
+  rises = nudged_values(field, 1e-8).map(value => value - start)
+  expect (mean(rises) - 0.0001).abs() <= 0.00001
 }
 
 test "an update loses a change that's too small to alter the value as an F64" {
@@ -269,7 +262,7 @@ test "a census counts -0 as less than 0" {
 }
 
 test "a census agrees with reading each cell" (cells: List<Small>) {
-  field = Field { ..Field.of(each(samples.fits()), :nearest, []), cells }
+  field = field_with_cells(each(samples.fits()), :nearest, cells)
   values = field.values()
   finite = values.filter(value => value.is_finite())
   expect field.census() == Census {
@@ -300,8 +293,7 @@ test "an update ends as writing each cell in turn does" {
 }
 
 test "an update that leaves its values changes none, and still uses its draws" (seed: u64) {
-  fits = samples.fits()
-  fit = fits[Int(seed % u64(fits.size))]
+  fit = samples.fit_for(seed)
   var updated = Field.of(fit, :seeded(seed), samples.values_for(fit, seed, 600))
   var rewritten = copy updated
   before = updated.values()

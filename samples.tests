@@ -1,4 +1,5 @@
-// Values to round. Generated floats would seldom fall in a narrow format's range, or near a tie.
+// Values to round, and fits to hold them. Generated floats would seldom fall in a narrow format's
+// range, or near a tie.
 
 import random
 import ./fit { Fit }
@@ -39,10 +40,12 @@ fn around(exponent_bits: Int, magnitude: Int) -> List<F64> {
   })
 }
 
+pub fn kelvin() -> Fit { Fit.by_span(180.0, 330.0) }
+
 // Fits for ordinary quantities, and at each of F64's limits.
 pub fn fits() -> List<Fit> {
   [
-    Fit.by_span(180.0, 330.0),
+    kelvin(),
     Fit.by_span(0.1, 0.7),
     Fit.by_span(0.0, 8.0),
     Fit.by_span(-1e9 - 1.0, -1e9),
@@ -56,6 +59,12 @@ pub fn fits() -> List<Fit> {
     Fit.by_magnitude(1e-320, 1.0),
     Fit.by_magnitude(1e154, 1e300),
   ]
+}
+
+// Picks one of those fits, for a test that's too slow to try them all with each seed.
+pub fn fit_for(seed: u64) -> Fit {
+  choices = fits()
+  choices[Int(seed % u64(choices.size))]
 }
 
 // Returns `values` in a fit's own units.

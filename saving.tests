@@ -1,11 +1,9 @@
 import codec
 import random
 import ./plain_fit { PlainFit, exactly }
-import ./samples
+import ./samples { kelvin }
 
-fn five_cells() -> Field {
-  Field.filled(Fit.by_span(180.0, 330.0), :seeded(42), 5, 288.15)
-}
+fn five_cells() -> Field { Field.filled(kelvin(), :seeded(42), 5, 288.15) }
 
 // A change here would strand every run that someone has saved.
 test "the bytes are the ones that Python wrote from the layout" {
@@ -27,8 +25,7 @@ test "a loaded field carries on as the original does" {
   expect original.save().size <= 138
   var field = each(original, Field.load(original.save()))
   for at in 0..5 { field.nudge(at, 0.002) }
-  expect List.filled_by(5, at => field.read(at))
-    == [288.1484375, 288.15234375, 288.1484375, 288.1484375, 288.15234375]
+  expect field.values() == [288.1484375, 288.15234375, 288.1484375, 288.1484375, 288.15234375]
 }
 
 // An earlier version saved this from the span 0 to 0.9, with seed 42.
@@ -43,22 +40,20 @@ test "a field that was saved with no cell for 0 keeps its fit, and carries on wi
   var field = Field.load(bytes)
   expect (field.fit.offset, field.fit.scale) == (0.4499969482421875, 0.125)
   expect field.save() == bytes
-  expect List.filled_by(3, at => field.read(at))
-    == [0.0000152587890625, 0.4499969482421875, 0.8999786376953125]
+  expect field.values() == [0.0000152587890625, 0.4499969482421875, 0.8999786376953125]
 
   for at in 0..3 { field.nudge(at, 0.00001) }
-  expect List.filled_by(3, at => field.read(at))
-    == [0.0000457763671875, 0.4499969482421875, 0.8999786376953125]
+  expect field.values() == [0.0000457763671875, 0.4499969482421875, 0.8999786376953125]
 }
 
 test "a field with no cell for 0 is clipped past 0, and its copy in a new fit has one" {
   var saved = Field.load(saved_with_no_cell_for_zero())
   var refitted = Field.filled(Fit.by_span(0.0, 0.9), :nearest, saved.size(), 0.0)
   refitted.update((start, edit values) => saved.read_run(start, edit values))
-  expect List.filled_by(3, at => refitted.read(at)) == [0.0, 0.4499969482421875, 0.89996337890625]
+  expect refitted.values() == [0.0, 0.4499969482421875, 0.89996337890625]
 
   expect saved.clip(ceiling: 0.0) == Clipped { raised: 0, lowered: 3 }
-  expect List.filled_by(3, at => saved.read(at)) == List.filled(3, -0.0000152587890625)
+  expect saved.values() == List.filled(3, -0.0000152587890625)
 }
 
 test "any field loads as it was saved" (noise: Noise?, cells: List<Small>) {
@@ -95,8 +90,7 @@ test "a run that's saved and loaded after every step ends with the same bits" (
   seed: u64,
   steps: List<Step>,
 ) {
-  fits = samples.fits()
-  fit = fits[Int(seed % u64(fits.size))]
+  fit = samples.fit_for(seed)
   var steady = Field.filled(fit, each(Rounding.nearest, Rounding.seeded(seed)), 265, fit.offset)
   var resumed = Field.load(steady.save())
   for step in steps {
@@ -116,20 +110,10 @@ fn member_from(saved: Field, seed: u64) -> Field {
 }
 
 test "a member of an ensemble starts with exactly the saved values, whatever they are" {
-  cells = List.filled_by(0x10000, bits => Small { bits: u16(bits) })
-  saved = Field { ..Field.of(each(samples.fits()), :seeded(42), []), cells }
+  saved = every_cell(each(samples.fits()), :seeded(42))
   member = member_from(saved, 43)
   for at in 0..saved.size() { expect member.read(at).bits() == saved.read(at).bits() }
 }
-
-// Returns the values after 10,000 nudges.
-fn nudged_values(take field: Field, change: F64) -> List<F64> {
-  changes = List.filled(field.size(), change)
-  for _ in 0..10_000 { field.nudge_run(0, changes) }
-  List.filled_by(field.size(), at => field.read(at))
-}
-
-fn mean(values: [F64]) -> F64 { values.sum() / F64(values.size) }
 
 fn covariance(xs: [F64], ys: [F64]) -> F64 {
   (x_mean, y_mean) = (mean(xs), mean(ys))
@@ -142,7 +126,7 @@ fn correlation(xs: [F64], ys: [F64]) -> F64 {
 
 test "members with their own seeds are unrelated, and ones that are only loaded aren't" {
   set_time_limit(120s)
-  bytes = Field.filled(Fit.by_span(180.0, 330.0), :seeded(42), 1000, 288.0).save()
+  bytes = Field.filled(kelvin(), :seeded(42), 1000, 288.0).save()
   first = nudged_values(member_from(Field.load(bytes), 43), 0.0001)
   second = nudged_values(member_from(Field.load(bytes), 44), 0.00011)
   expect (mean(first) - 289.0).abs() <= 0.01 and (mean(second) - 289.1).abs() <= 0.01

@@ -2,6 +2,31 @@ import half { F16, F16Pair }
 import ./plain
 import ./samples { Cuts, pieces }
 
+// The tests of this module's parts share these helpers for fields.
+
+fn Field.values(self) -> List<F64> { List.filled_by(@size(), at => @read(at)) }
+
+// Returns a field with just these cells, which has used none of its draws.
+fn field_with_cells(fit: Fit, rounding: Rounding, take cells: List<Small>) -> Field {
+  Field { ..Field.of(fit, rounding, []), cells }
+}
+
+// Returns a field with every sixteen bits as a cell, including the NaNs that only loading makes.
+fn every_cell(fit: Fit, rounding: Rounding) -> Field {
+  field_with_cells(fit, rounding, List.filled_by(0x10000, bits => Small { bits: u16(bits) }))
+}
+
+// Returns the values after 10,000 nudges.
+fn nudged_values(take field: Field, change: F64) -> List<F64> {
+  changes = List.filled(field.size(), change)
+  for _ in 0..10_000 { field.nudge_run(0, changes) }
+  field.values()
+}
+
+fn mean(values: [F64]) -> F64 { values.sum() / F64(values.size) }
+
+// The rest of this file tests rounders.
+
 fn roundings(take rounder: Rounder, values: [F64]) -> List<Small> {
   var found = List<Small>()
   for x in values { found.push(rounder.round(x)) }
@@ -155,7 +180,7 @@ test "asking for the same stream at every step spoils a run, and one for each st
   // A cell's standard deviation is 0.125.
   sound = nudged_with_streams(step => u64(step))
   expect sound.all(value => (value - 21.0).abs() < 0.6)
-  expect (sound.sum() / 1000.0 - 21.0).abs() < 0.02
+  expect (mean(sound) - 21.0).abs() < 0.02
 }
 
 test "slices get the same results however they're cut" (
