@@ -5,7 +5,7 @@
 // A value is a count of 2^-1074, which is the smallest F64 above zero. A *magnitude* is a float's
 // bits without the sign.
 
-import ./format { ExponentBits }
+import ./format { ExponentBits, Small }
 
 // A float is its significand times 2 to the power of its scale, in F64 and in every small format.
 pub spec fn significand(fraction_bits: Int, magnitude: Int) -> Int {
@@ -25,6 +25,7 @@ pub spec fn scale(exponent_bits: ExponentBits, fraction_bits: Int, magnitude: In
 }
 
 pub spec fn magnitude_of(x: F64) -> Int { Int(x.bits() & 0x7fff_ffff_ffff_ffff) }
+pub spec fn small_magnitude(small: Small) -> Int { Int(small.bits & 0x7fff) }
 
 // The value of an F64's magnitude. Infinity counts as 2^1024.
 pub spec fn double_value(magnitude: Int) -> Int {

@@ -3,7 +3,7 @@
 
 import crc
 import ./exact
-import ./format as layout { Format, Small }
+import ./format { Format, Small }
 import ./proofs/neighbours
 import ./proofs/order
 import ./noise as generator { Noise }
@@ -12,15 +12,14 @@ import ./smallfloat { Field, Rounder }
 // A number widens to its exact value, with its own sign. Infinities and NaNs stay what they are.
 pub proof fn widening_is_exact(format: Format, small: Small) {
   spec width = format.exponent_bits
-  spec magnitude = small.bits & 0x7fff
+  spec magnitude = exact.small_magnitude(small)
   spec x = format.widen(small)
   claim x.is_finite() == (magnitude < exact.infinity(width))
   claim x.is_nan() == (magnitude > exact.infinity(width))
   claim if not x.is_nan() { exact.sign(x) == small.bits & 0x8000 }
   claim if x.is_finite() { exact.absolute(x) == exact.value(width, magnitude) }
 
-  if magnitude < exact.infinity(width) { layout.widening_keeps_value(format, small) }
-  layout.widening_keeps_kind(format, small)
+  neighbours.widened_value(format, small)
 }
 
 // A value that the format can represent comes back unchanged, including -0 and the infinities.

@@ -156,7 +156,7 @@ proof fn normalize_moves_leading_bit(format: Format, magnitude: u32) {
 // `locate` undoes `widen`, and leaves nothing after the point.
 proof fn widened_place_is_whole(format: Format, small: Small) {
   spec width = format.exponent_bits
-  spec magnitude = u32(small.bits & 0x7fff)
+  spec magnitude = u32(exact.small_magnitude(small))
   spec place = format.locate(format.widen(small).bits())
 
   require magnitude < exact.infinity(width)
@@ -171,10 +171,10 @@ proof fn widened_place_is_whole(format: Format, small: Small) {
 }
 
 pub proof fn widening_keeps_value(format: Format, small: Small) {
-  require small.bits & 0x7fff < exact.infinity(format.exponent_bits)
+  require exact.small_magnitude(small) < exact.infinity(format.exponent_bits)
 
   claim exact.absolute(format.widen(small))
-    == exact.value(format.exponent_bits, small.bits & 0x7fff)
+    == exact.value(format.exponent_bits, exact.small_magnitude(small))
 
   widened_place_is_whole(format, small)
   place_is_exact(format, format.widen(small))
@@ -182,10 +182,12 @@ pub proof fn widening_keeps_value(format: Format, small: Small) {
 
 pub proof fn widening_keeps_kind(format: Format, small: Small) {
   spec width = format.exponent_bits
+  spec magnitude = exact.small_magnitude(small)
   spec x = format.widen(small)
-  claim x.is_finite() == (small.bits & 0x7fff < exact.infinity(width))
-  claim x.is_nan() == (small.bits & 0x7fff > exact.infinity(width))
+  claim x.is_finite() == (magnitude < exact.infinity(width))
+  claim x.is_nan() == (magnitude > exact.infinity(width))
   claim if not x.is_nan() { exact.sign(x) == small.bits & 0x8000 }
 
+  prove if magnitude > exact.infinity(width) { x.is_nan() } by { cases width }
   cases width
 }

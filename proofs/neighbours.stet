@@ -1,10 +1,8 @@
 // What follows for a number that's one of a value's two neighbours, whichever rounding chose it.
 
-import ../exact
+import ../exact { small_magnitude }
 import ../format as layout { Format, Small }
 import ./order
-
-pub spec fn magnitude(small: Small) -> Int { Int(small.bits) % 0x8000 }
 
 // It has x's sign, and is x's inner neighbour or, if x is beyond that, the next magnitude.
 pub spec fn is_neighbour(format: Format, x: F64, small: Small) -> Bool {
@@ -31,22 +29,26 @@ pub proof fn roundings_are_neighbours(format: Format, x: F64, noise: u32) {
   claim is_neighbour(format, x, format.round_nearest(x))
 }
 
-// An infinity widens to 2^1024, which is at least what exact.value gives it.
+// All that the other proofs need to know about widening. An infinity widens to 2^1024, which is at
+// least what exact.value gives it.
 pub proof fn widened_value(format: Format, small: Small) {
   spec width = format.exponent_bits
   spec x = format.widen(small)
-  claim x.is_nan() == (magnitude(small) > exact.infinity(width))
-  claim x.is_finite() == (magnitude(small) < exact.infinity(width))
-  claim if not x.is_nan() { exact.sign(x) + magnitude(small) == small.bits }
-  claim if x.is_finite() { exact.absolute(x) == exact.value(width, magnitude(small)) }
-  claim if magnitude(small) == exact.infinity(width) {
+  claim x.is_nan() == (small_magnitude(small) > exact.infinity(width))
+  claim x.is_finite() == (small_magnitude(small) < exact.infinity(width))
+  claim if not x.is_nan() { exact.sign(x) + small_magnitude(small) == small.bits }
+  claim if x.is_finite() {
+    exact.absolute(x) == exact.value(width, small_magnitude(small))
+  }
+
+  claim if small_magnitude(small) == exact.infinity(width) {
     exact.absolute(x)
       == exact.double_value(0x7ff0_0000_0000_0000)
-      >= exact.value(width, magnitude(small))
+      >= exact.value(width, small_magnitude(small))
   }
 
   layout.widening_keeps_kind(format, small)
-  if magnitude(small) < exact.infinity(width) { layout.widening_keeps_value(format, small) }
+  if small_magnitude(small) < exact.infinity(width) { layout.widening_keeps_value(format, small) }
   prove exact.double_value(0x7ff0_0000_0000_0000) >= exact.value(width, exact.infinity(width))
 }
 
@@ -57,32 +59,37 @@ pub proof fn magnitudes_compare(format: Format, x: F64, other: Small) {
   spec width = format.exponent_bits
   spec inner = exact.inner(width, x)
   spec outer = if exact.excess(width, x) > 0 { inner + 1 } else { inner }
-  claim if exact.absolute(format.widen(other)) <= exact.absolute(x) { magnitude(other) <= inner }
-  claim if exact.absolute(format.widen(other)) >= exact.absolute(x) { magnitude(other) >= outer }
+  claim if exact.absolute(format.widen(other)) <= exact.absolute(x) {
+    small_magnitude(other) <= inner
+  }
+
+  claim if exact.absolute(format.widen(other)) >= exact.absolute(x) {
+    small_magnitude(other) >= outer
+  }
 
   inner_brackets(format, x)
   widened_value(format, other)
-  if magnitude(other) > inner {
-    order.values_rise(width, inner + 1, magnitude(other))
+  if small_magnitude(other) > inner {
+    order.values_rise(width, inner + 1, small_magnitude(other))
   } else {
-    order.values_rise(width, magnitude(other), inner)
+    order.values_rise(width, small_magnitude(other), inner)
   }
 }
 
 pub proof fn widening_keeps_order(format: Format, a: Small, b: Small) {
   require not format.widen(a).is_nan(), not format.widen(b).is_nan()
 
-  claim (magnitude(a) <= magnitude(b))
+  claim (small_magnitude(a) <= small_magnitude(b))
     == (exact.absolute(format.widen(a)) <= exact.absolute(format.widen(b)))
-  claim (magnitude(a) == 0) == (exact.absolute(format.widen(a)) == 0)
+  claim (small_magnitude(a) == 0) == (exact.absolute(format.widen(a)) == 0)
 
   widened_value(format, a)
   widened_value(format, b)
-  order.values_rise(format.exponent_bits, 0, magnitude(a))
+  order.values_rise(format.exponent_bits, 0, small_magnitude(a))
   order.values_rise(
     format.exponent_bits,
-    min(magnitude(a), magnitude(b)),
-    max(magnitude(a), magnitude(b)),
+    min(small_magnitude(a), small_magnitude(b)),
+    max(small_magnitude(a), small_magnitude(b)),
   )
 }
 
@@ -121,19 +128,19 @@ pub proof fn bracket_is_inner(format: Format, x: F64, inner: Small, outer: Small
   require low <= exact.absolute(x) < high
 
   claim not x.is_nan()
-  claim exact.inner(width, x) == magnitude(inner)
+  claim exact.inner(width, x) == small_magnitude(inner)
   claim exact.excess(width, x) == exact.absolute(x) - low
-  claim exact.step(width, magnitude(inner)) == high - low
+  claim exact.step(width, small_magnitude(inner)) == high - low
 
   widened_value(format, inner)
   widened_value(format, outer)
-  prove magnitude(outer) == magnitude(inner) + 1
+  prove small_magnitude(outer) == small_magnitude(inner) + 1
   if x.is_nan() {
     order.doubles_rise(exact.magnitude_of(format.widen(outer)), exact.magnitude_of(x))
   }
 
-  order.search_finds(width, exact.absolute(x), magnitude(inner), exact.infinity(width))
-  order.next_is_a_step_up(width, magnitude(inner))
+  order.search_finds(width, exact.absolute(x), small_magnitude(inner), exact.infinity(width))
+  order.next_is_a_step_up(width, small_magnitude(inner))
 }
 
 // A value that's no larger than `max_value` has finite neighbours.
@@ -181,10 +188,10 @@ pub proof fn others_are_further(format: Format, x: F64, other: Small) {
 
   inner_brackets(format, x)
   widened_value(format, other)
-  if magnitude(other) > inner {
-    order.values_rise(width, inner + 1, magnitude(other))
+  if small_magnitude(other) > inner {
+    order.values_rise(width, inner + 1, small_magnitude(other))
   } else {
-    order.values_rise(width, magnitude(other), inner)
+    order.values_rise(width, small_magnitude(other), inner)
   }
 }
 
