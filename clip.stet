@@ -77,8 +77,8 @@ pub fn Field.clip(edit self, floor: F64? = none, ceiling: F64? = none) -> Clippe
           <= @fit.value_of(Small.of_rank(greatest))
     } by {
       ranks.finite_ranks_have_finite_values(@fit, other)
-      ranks.values_rise(@fit, other, least)
-      ranks.values_rise(@fit, other, greatest)
+      ranks.readings_rise(@fit, other, least)
+      ranks.readings_rise(@fit, other, greatest)
     }
   }
 
@@ -87,13 +87,17 @@ pub fn Field.clip(edit self, floor: F64? = none, ceiling: F64? = none) -> Clippe
 
 // Returns the ranks of the fit's least and greatest finite values within the bounds.
 fn ranks_within(fit: Fit, floor: F64?, ceiling: F64?) -> (Rank, Rank) fails ClipError {
-  spec infinite = fit.format.infinite_rank()
   claim succeeds == can_clip(fit, floor, ceiling)
-  claim if succeeds { -infinite < result.0 <= result.1 < infinite }
+  claim if succeeds {
+    ranks.is_finite(fit.format, result.0)
+      and ranks.is_finite(fit.format, result.1)
+      and result.0 <= result.1
+  }
+
   claim if succeeds {
     every cell: Small {
-      is_below(fit.value_of(cell), floor) == (-infinite < cell.rank() < result.0)
-        and is_above(fit.value_of(cell), ceiling) == (result.1 < cell.rank() < infinite)
+      is_below(fit.value_of(cell), floor) == ranks.is_under(fit.format, cell, result.0)
+        and is_above(fit.value_of(cell), ceiling) == ranks.is_over(fit.format, cell, result.1)
     }
   }
 
@@ -104,15 +108,15 @@ fn ranks_within(fit: Fit, floor: F64?, ceiling: F64?) -> (Rank, Rank) fails Clip
   least = first_rank_where(fit, value => value >= low)
   greatest = first_rank_where(fit, value => value > high) - 1
   prove every cell: Small {
-    fit.value_of(cell).is_finite() == (-infinite < cell.rank() < infinite)
-      and is_below(fit.value_of(cell), floor) == (-infinite < cell.rank() < least)
-      and is_above(fit.value_of(cell), ceiling) == (greatest < cell.rank() < infinite)
+    fit.value_of(cell).is_finite() == ranks.is_finite(fit.format, cell.rank())
+      and is_below(fit.value_of(cell), floor) == ranks.is_under(fit.format, cell, least)
+      and is_above(fit.value_of(cell), ceiling) == ranks.is_over(fit.format, cell, greatest)
   } by {
     ranks.finite_ranks_have_finite_values(fit, cell)
-    ranks.values_rise(fit, cell, least - 1)
-    ranks.values_rise(fit, cell, least)
-    ranks.values_rise(fit, cell, greatest)
-    ranks.values_rise(fit, cell, greatest + 1)
+    ranks.readings_rise(fit, cell, least - 1)
+    ranks.readings_rise(fit, cell, least)
+    ranks.readings_rise(fit, cell, greatest)
+    ranks.readings_rise(fit, cell, greatest + 1)
   }
 
   if least > greatest { fail :no_value_within }
@@ -122,18 +126,27 @@ fn ranks_within(fit: Fit, floor: F64?, ceiling: F64?) -> (Rank, Rank) fails Clip
 // Returns the first finite rank whose value is high enough, or else infinity's. This searches the
 // exact values, since rounding a bound would subtract the offset, and could lose its last bits.
 fn first_rank_where(fit: Fit, is_high_enough: pure fn(F64) -> Bool) -> Rank {
-  spec infinite = fit.format.infinite_rank()
-  claim -infinite < result <= infinite
-  claim result == 1 - infinite or not is_high_enough(fit.value_of(Small.of_rank(result - 1)))
-  claim result == infinite or is_high_enough(fit.value_of(Small.of_rank(result)))
+  claim ranks.is_finite(fit.format, result) or result == fit.format.infinite_rank()
+  claim if ranks.is_finite(fit.format, result - 1) {
+    not is_high_enough(fit.value_of(Small.of_rank(result - 1)))
+  }
+
+  claim if ranks.is_finite(fit.format, result) {
+    is_high_enough(fit.value_of(Small.of_rank(result)))
+  }
 
   var low: Rank = 1 - fit.format.infinite_rank(), high = fit.format.infinite_rank()
   while low < high {
-    invariant -infinite < low <= high <= infinite
+    invariant -fit.format.infinite_rank() < low <= high <= fit.format.infinite_rank()
 
     // The rank before `low` is too low, and `high` is high enough, so the answer is between them.
-    invariant low == 1 - infinite or not is_high_enough(fit.value_of(Small.of_rank(low - 1)))
-    invariant high == infinite or is_high_enough(fit.value_of(Small.of_rank(high)))
+    invariant if ranks.is_finite(fit.format, low - 1) {
+      not is_high_enough(fit.value_of(Small.of_rank(low - 1)))
+    }
+
+    invariant if ranks.is_finite(fit.format, high) {
+      is_high_enough(fit.value_of(Small.of_rank(high)))
+    }
 
     middle = i16((Int(low) + high) >> 1)
     if is_high_enough(fit.value_of(Small.of_rank(middle))) {
@@ -147,14 +160,16 @@ fn first_rank_where(fit: Fit, is_high_enough: pure fn(F64) -> Bool) -> Rank {
 }
 
 spec fn clipped_to_ranks(format: Format, cell: Small, least: Rank, greatest: Rank) -> Small {
-  if -format.infinite_rank() < cell.rank() < least { return Small.of_rank(least) }
-  if greatest < cell.rank() < format.infinite_rank() { Small.of_rank(greatest) } else { cell }
+  if ranks.is_under(format, cell, least) { return Small.of_rank(least) }
+  if ranks.is_over(format, cell, greatest) { Small.of_rank(greatest) } else { cell }
 }
 
 simd fn clip_cells(format: Format, least: Rank, greatest: Rank, edit cells: [Small]) -> Clipped {
+  proved require ranks.is_finite(format, least), ranks.is_finite(format, greatest)
+
   claim every at, cell in old cells { cells[at] == clipped_to_ranks(format, cell, least, greatest) }
-  claim result.raised == (old cells).count(cell => -format.infinite_rank() < cell.rank() < least)
-  claim result.lowered == (old cells).count(cell => greatest < cell.rank() < format.infinite_rank())
+  claim result.raised == (old cells).count(cell => ranks.is_under(format, cell, least))
+  claim result.lowered == (old cells).count(cell => ranks.is_over(format, cell, greatest))
 
   simd512.enable()
   infinite = format.infinite_rank()

@@ -5,8 +5,17 @@ import ../format as layout { Format, Rank, Small }
 import ./neighbours
 import ./order
 
-spec fn is_finite(format: Format, rank: Int) -> Bool {
+pub spec fn is_finite(format: Format, rank: Int) -> Bool {
   -format.infinite_rank() < rank < format.infinite_rank()
+}
+
+// As with a clip's bounds, only a finite cell is under or over a rank.
+pub spec fn is_under(format: Format, cell: Small, rank: Int) -> Bool {
+  is_finite(format, cell.rank()) and cell.rank() < rank
+}
+
+pub spec fn is_over(format: Format, cell: Small, rank: Int) -> Bool {
+  is_finite(format, cell.rank()) and cell.rank() > rank
 }
 
 proof fn numbers_rise(format: Format, a: Small, b: Small) {
@@ -63,7 +72,7 @@ pub proof fn finite_ranks_have_finite_values(fit: Fit, cell: Small) {
   scaling_stays_finite(fit.offset, fit.scale, fit.format.max_value(), fit.format.widen(cell))
 }
 
-pub proof fn values_rise(fit: Fit, cell: Small, rank: Rank) {
+pub proof fn readings_rise(fit: Fit, cell: Small, rank: Rank) {
   spec other = Small.of_rank(rank)
   spec are_finite = is_finite(fit.format, cell.rank()) and is_finite(fit.format, rank)
   claim if are_finite and cell.rank() <= rank { fit.value_of(cell) <= fit.value_of(other) }
