@@ -1,5 +1,8 @@
-// The package's rules, for every format and every F64. The lines after each law's claims are only
-// hints to the prover, and cite the lemmas in proofs/.
+// The package's laws, from single numbers up to saved fields. Most of its other rules are claims on
+// the calls themselves, and the generator's are in proofs/noise.stet.
+//
+// In a `proof fn`, the lines after the claims are only hints to the prover, and cite lemmas. In a
+// plain `fn`, they're the calls that the law is about.
 
 import crc
 import ./exact
@@ -8,6 +11,15 @@ import ./proofs/neighbours
 import ./proofs/order
 import ./noise as generator { Noise }
 import ./smallfloat { Field, Rounder }
+
+// --- Numbers, and the ends of a format ---
+
+// A number's sixteen bits are all that tells it from another. This doesn't limit its size in
+// memory.
+pub proof fn a_small_is_sixteen_bits(a: Small, b: Small) {
+  claim 0 <= a.bits < 1 << 16
+  claim identical(a, b) == (a.bits == b.bits)
+}
 
 // A number widens to its exact value, with its own sign. Infinities and NaNs stay what they are.
 pub proof fn widening_is_exact(format: Format, small: Small) {
@@ -21,6 +33,34 @@ pub proof fn widening_is_exact(format: Format, small: Small) {
 
   neighbours.widened_value(format, small)
 }
+
+// The range that the laws below speak of has every finite number in it, and ends at one.
+pub proof fn max_value_is_the_largest(format: Format, small: Small) {
+  claim format.max_value().is_finite()
+  claim format.widen(format.round_nearest(format.max_value())) == format.max_value()
+  claim format.widen(small).is_finite() == (format.widen(small).abs() <= format.max_value())
+
+  neighbours.finite_is_in_range(format, small)
+  numbers_pass_unchanged(format, Small { bits: u16(exact.infinity(format.exponent_bits) - 1) }, 0)
+}
+
+// No number lies between zero and `smallest_positive`, which is a number itself.
+pub proof fn smallest_positive_is_the_smallest(format: Format, small: Small) {
+  spec smallest = format.smallest_positive()
+  claim smallest > 0.0 and format.widen(format.round_nearest(smallest)) == smallest
+  claim if format.widen(small) > 0.0 { smallest <= format.widen(small) }
+
+  spec first = Small { bits: 1 }
+  numbers_pass_unchanged(format, first, 0)
+  order.doubles_compare_by_value(smallest, 0.0)
+  if format.widen(small) > 0.0 {
+    neighbours.widening_keeps_order(format, first, small)
+    neighbours.widening_keeps_order(format, small, first)
+    order.doubles_compare_by_value(format.widen(small), 0.0)
+  }
+}
+
+// --- Either rounding ---
 
 // A value that the format can represent comes back unchanged, including -0 and the infinities.
 pub proof fn numbers_pass_unchanged(format: Format, small: Small, noise: u32) {
@@ -55,6 +95,24 @@ pub proof fn values_land_on_a_neighbour(
   }
 }
 
+// A NaN stays a NaN, and nothing else becomes one or changes its sign. A value that's a whole step
+// beyond the largest number is never finite afterward.
+pub proof fn overflow_and_nan_stay_visible(format: Format, x: F64, noise: u32, small: Small) {
+  require small == format.round_with_noise(x, noise) or small == format.round_nearest(x)
+
+  spec width = format.exponent_bits
+  claim format.widen(small).is_nan() == x.is_nan()
+  claim if not x.is_nan() { exact.sign(format.widen(small)) == exact.sign(x) }
+  claim if exact.absolute(x) >= exact.value(width, exact.infinity(width)) {
+    not format.widen(small).is_finite()
+  }
+
+  neighbours.inner_brackets(format, x)
+  neighbours.widened_value(format, small)
+}
+
+// --- Stochastic rounding ---
+
 // Of the 2^32 values of the noise, the share that rounds x outward is how far x is from the inner
 // neighbour to the outer one, rounded down. The others give the inner one.
 pub proof fn odds_follow_closeness(format: Format, x: F64, inner: Small, outer: Small, noise: u32) {
@@ -68,6 +126,18 @@ pub proof fn odds_follow_closeness(format: Format, x: F64, inner: Small, outer: 
     == if noise >= (1 << 32) - chances { outer } else { inner }
 
   neighbours.bracket_is_inner(format, x, inner, outer)
+}
+
+// Noise can only choose between the truncated number and the one after it, and more noise never
+// gives a smaller magnitude. The odds above are only for a value between two finite numbers, but
+// this covers NaNs and overflows too.
+pub proof fn noise_moves_one_step_at_most(format: Format, x: F64, less: u32, more: u32) {
+  require less <= more
+
+  spec truncated = format.round_with_noise(x, 0).bits
+  claim truncated <= format.round_with_noise(x, less).bits
+  claim format.round_with_noise(x, less).bits <= format.round_with_noise(x, more).bits
+  claim format.round_with_noise(x, more).bits <= truncated + 1
 }
 
 // Small increments survive: over all the noise, the mean of the results is x, to within 2^-32 of
@@ -84,6 +154,8 @@ pub proof fn rounding_is_unbiased(format: Format, x: F64) {
   neighbours.inner_brackets(format, x)
   neighbours.results_add_up(format, x, 1 << 32)
 }
+
+// --- Nearest rounding ---
 
 // No number is closer to x than its nearest rounding, and if another is as close, the rounding
 // is even.
@@ -105,64 +177,14 @@ pub proof fn nearest_is_closest(format: Format, x: F64, other: Small) {
   order.doubles_compare_by_value(format.widen(small), format.widen(other))
 }
 
-// The range that the laws above speak of has every finite number in it, and ends at one.
-pub proof fn max_value_is_the_largest(format: Format, small: Small) {
-  claim format.max_value().is_finite()
-  claim format.widen(format.round_nearest(format.max_value())) == format.max_value()
-  claim format.widen(small).is_finite() == (format.widen(small).abs() <= format.max_value())
-
-  neighbours.finite_is_in_range(format, small)
-  numbers_pass_unchanged(format, Small { bits: u16(exact.infinity(format.exponent_bits) - 1) }, 0)
-}
-
-// No number lies between zero and `smallest_positive`, which is a number itself.
-pub proof fn smallest_positive_is_the_smallest(format: Format, small: Small) {
-  spec smallest = format.smallest_positive()
-  claim smallest > 0.0 and format.widen(format.round_nearest(smallest)) == smallest
-  claim if format.widen(small) > 0.0 { smallest <= format.widen(small) }
-
-  spec first = Small { bits: 1 }
-  numbers_pass_unchanged(format, first, 0)
-  order.doubles_compare_by_value(smallest, 0.0)
-  if format.widen(small) > 0.0 {
-    neighbours.widening_keeps_order(format, first, small)
-    neighbours.widening_keeps_order(format, small, first)
-    order.doubles_compare_by_value(format.widen(small), 0.0)
-  }
-}
-
-// A NaN stays a NaN, and nothing else becomes one or changes its sign. A value that's a whole step
-// beyond the largest number is never finite afterward.
-pub proof fn overflow_and_nan_stay_visible(format: Format, x: F64, noise: u32, small: Small) {
-  require small == format.round_with_noise(x, noise) or small == format.round_nearest(x)
-
-  spec width = format.exponent_bits
-  claim format.widen(small).is_nan() == x.is_nan()
-  claim if not x.is_nan() { exact.sign(format.widen(small)) == exact.sign(x) }
-  claim if exact.absolute(x) >= exact.value(width, exact.infinity(width)) {
-    not format.widen(small).is_finite()
-  }
-
-  neighbours.inner_brackets(format, x)
-  neighbours.widened_value(format, small)
-}
-
-// Noise can only choose between the truncated number and the one after it, and more noise never
-// gives a smaller one.
-pub proof fn noise_moves_one_step_at_most(format: Format, x: F64, less: u32, more: u32) {
-  require less <= more
-
-  spec truncated = format.round_with_noise(x, 0).bits
-  claim truncated <= format.round_with_noise(x, less).bits
-  claim format.round_with_noise(x, less).bits <= format.round_with_noise(x, more).bits
-  claim format.round_with_noise(x, more).bits <= truncated + 1
-}
-
-// Nearest rounding picks a number that stochastic rounding could have picked.
+// Nearest rounding picks bits that stochastic rounding could have picked. The law above is only for
+// a value in range, but this covers NaNs and overflows too.
 pub proof fn nearest_is_a_neighbour(format: Format, x: F64) {
   claim format.round_nearest(x) == format.round_with_noise(x, 0)
     or format.round_nearest(x) == format.round_with_noise(x, 0xffff_ffff)
 }
+
+// --- Rounders ---
 
 // A nearest rounder always rounds to nearest in its format, and so do its streams.
 pub proof fn nearest_rounders_round_to_nearest(format: Format, count: Int, index: u64, x: F64) {
@@ -191,12 +213,7 @@ pub proof fn stochastic_rounders_use_their_draws(
   generator.streams_ignore_draws(Noise.new(seed), count, index)
 }
 
-// A number's sixteen bits are all that tells it from another. This doesn't limit its size in
-// memory.
-pub proof fn a_small_is_sixteen_bits(a: Small, b: Small) {
-  claim 0 <= a.bits < 1 << 16
-  claim identical(a, b) == (a.bits == b.bits)
-}
+// --- Updating a field ---
 
 // Whatever values an update's code leaves, the field ends as if each had been written in turn.
 pub fn updates_write_in_turn(edit field: Field, values: [F64]) {
@@ -206,6 +223,8 @@ pub fn updates_write_in_turn(edit field: Field, values: [F64]) {
 
   field.update((start, edit piece) => piece.copy_from(values[start..start + piece.size]))
 }
+
+// --- Clipping a field ---
 
 // After a clip, no finite cell reads beyond a bound, and no overflow or NaN has been hidden or
 // made. This uses only what a caller can read, and none of clip.stet's terms.
@@ -234,6 +253,8 @@ pub fn clipping_again_changes_nothing(
   moved = field.clip(floor, ceiling)
   proof_only(moved.raised == 0 and moved.lowered == 0 and identical(field, once))
 }
+
+// --- Saving and loading a field ---
 
 // A saved field loads as the very same field, so whatever is done next gives the same bits.
 pub fn saved_fields_load_unchanged(field: Field) -> Field {
