@@ -2,6 +2,7 @@
 
 import cli
 import smallfloat { ExponentBits, Format, Rounder, Small }
+import ./timing
 
 const count = 4000
 const passes = 25_000
@@ -36,8 +37,6 @@ fn main() -> u8 {
 }
 
 fn time(name: Str, pass: fn()) {
-  start = Clock.monotonic()
-  for _ in 0..passes { pass() }
-  nanoseconds = (Clock.monotonic() - start).float_seconds() * 1e9 / F64(count * passes)
+  nanoseconds = timing.nanoseconds_each(count, passes, pass)
   Console.print("{name.pad_end(24)}{nanoseconds.to_fixed(2)} ns each")
 }

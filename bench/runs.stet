@@ -2,6 +2,7 @@
 // more than twice as long.
 
 import smallfloat { Field, Fit, Rounder, Rounding, Small }
+import ./timing
 
 fn main() -> u8 {
   fit = Fit.by_span(180.0, 330.0)
@@ -46,9 +47,7 @@ fn compare(name: Str, count: Int, pass: fn(Bool)) -> F64 {
   passes = 40_000 / count
   var best = [F64.infinity(); 2]
   for turn in 0..1000 {
-    start = Clock.monotonic()
-    for _ in 0..passes { pass(turn % 2 == 0) }
-    nanoseconds = (Clock.monotonic() - start).float_seconds() * 1e9 / F64(count * passes)
+    nanoseconds = timing.nanoseconds_each(count, passes, () => pass(turn % 2 == 0))
     best[turn % 2] = min(best[turn % 2], nanoseconds)
   }
 
