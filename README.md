@@ -6,7 +6,7 @@ If you store a model's state in sixteen bits, slow change stops, because each in
 ## Using it
 Add the package to your project with `stet add PATH/TO/smallfloat local/smallfloat`.
 
-```stet
+```stet file=rounders.stet
 import local/smallfloat { Format, Rounder }
 
 fn main() {
@@ -45,7 +45,7 @@ A number is a `Small`, whose one field is `bits: u16`. It doesn't record its for
 ## Fields
 A `Field` holds two-byte cells that you use in your own units, and that you can save and resume. Its `Fit` does the shifting and scaling: a cell stands for offset + scale × its number.
 
-```stet
+```stet file=resuming.stet
 import io
 import local/smallfloat { Field, Fit }
 
@@ -110,7 +110,7 @@ Two mistakes spoil a run with no warning:
 ### Clipping
 To keep a quantity within its physical bounds, clip the field after each step. Setting values to the bound in an update doesn't hold, since the bound is then rounded, and may land outside.
 
-```stet
+```stet file=clipping.stet
 import local/smallfloat { Field, Fit }
 
 fn main() {
@@ -129,7 +129,7 @@ fn main() {
 ### Ensembles
 A loaded field carries on with the draws that were saved. So members of an ensemble that are loaded from the same bytes round alike, with no warning: two that should have been unrelated had rounding errors with a correlation of 0.96. No call changes a field's seed, so make each member as a new field, and copy the values in.
 
-```stet
+```stet file=ensemble.stet
 import local/smallfloat { Field, Fit }
 
 // Returns a field with the same fit and values, and its own seed.

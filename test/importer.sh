@@ -9,17 +9,31 @@ cd "$work"
 cp "$package/package.stet" .
 stet add "$package" local/smallfloat
 
-# The README's examples print what their comments say.
-awk '/^```/ { inside = $0 == "```stet"; count += inside; next } inside { print > ("example" count ".stet") }' \
-  "$package/README.md"
-stet run example1.stet > printed
-printf '20.0\n21.0\n' | cmp - printed
-stet run example2.stet > printed
-printf 'true\n289.0\n' | cmp - printed
-stet run example3.stet > printed
-printf '1 raised to -1.798828125\n' | cmp - printed
-stet run example4.stet > printed
-printf '289.0\n289.1\n' | cmp - printed
+# Each of the README's examples has a name on its opening line, as in ```stet file=clipping.stet.
+mkdir unchecked
+awk '
+  /^```stet/ { file = sub(/^```stet file=/, "") ? $0 : "unnamed-at-line-" NR; next }
+  /^```/ { file = "" }
+  file { print > ("unchecked/" file) }
+' "$package/README.md"
+
+# Runs an example, which has to print these lines, as its comments say.
+example_prints() {
+  mv "unchecked/$1" example.stet
+  shift
+  stet run example.stet > printed
+  printf '%s\n' "$@" | cmp - printed
+}
+
+example_prints rounders.stet 20.0 21.0
+example_prints resuming.stet true 289.0
+example_prints clipping.stet '1 raised to -1.798828125'
+example_prints ensemble.stet 289.0 289.1
+
+for example in $(ls unchecked); do
+  echo "nothing checks the README's example $example" >&2
+  exit 1
+done
 
 # The package's own `never allocates` isn't checked for an importer, so this program claims it too.
 cat > update.stet <<'END'
