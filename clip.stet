@@ -165,8 +165,6 @@ spec fn clipped_to_ranks(format: Format, cell: Small, least: Rank, greatest: Ran
 }
 
 simd fn clip_cells(format: Format, least: Rank, greatest: Rank, edit cells: [Small]) -> Clipped {
-  proved require ranks.is_finite(format, least), ranks.is_finite(format, greatest)
-
   claim every at, cell in old cells { cells[at] == clipped_to_ranks(format, cell, least, greatest) }
   claim result.raised == (old cells).count(cell => ranks.is_under(format, cell, least))
   claim result.lowered == (old cells).count(cell => ranks.is_over(format, cell, greatest))

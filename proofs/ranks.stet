@@ -9,13 +9,13 @@ pub spec fn is_finite(format: Format, rank: Int) -> Bool {
   -format.infinite_rank() < rank < format.infinite_rank()
 }
 
-// As with a clip's bounds, only a finite cell is under or over a rank.
+// Given a finite rank, these say whether a cell is finite too, and is under it or over it.
 pub spec fn is_under(format: Format, cell: Small, rank: Int) -> Bool {
-  is_finite(format, cell.rank()) and cell.rank() < rank
+  -format.infinite_rank() < cell.rank() < rank
 }
 
 pub spec fn is_over(format: Format, cell: Small, rank: Int) -> Bool {
-  is_finite(format, cell.rank()) and cell.rank() > rank
+  rank < cell.rank() < format.infinite_rank()
 }
 
 proof fn numbers_rise(format: Format, a: Small, b: Small) {
