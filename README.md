@@ -1,84 +1,46 @@
 # smallfloat
-Sixteen-bit floats for Stet, with an exponent as wide as you choose, and stochastic rounding.
+This Stet package stores a model's state in two bytes a number, without losing slow change.
 
-If you store a model's state in sixteen bits, slow change stops, because each increment rounds to nothing. Stochastic rounding picks one of a value's two neighbours at random, with odds proportional to closeness, so the increments survive on average.
+With ordinary rounding, a sixteen-bit number stops changing when each increment rounds to nothing. Stochastic rounding picks one of a value's two neighbours at random, with odds proportional to closeness, so the increments survive on average. The same seed gives the same results on any number of cores.
 
-## Using it
-Add the package to your project with `stet add PATH/TO/smallfloat local/smallfloat`.
+Most models want a *field*, which is a row of two-byte cells that you read and write in your own units. You can also round [single numbers](#numbers-without-a-field). The last section says [what's proved and what's only tested](#whats-proved-and-whats-only-tested).
 
-```stet file=rounders.stet
-import local/smallfloat { Format, Rounder }
+## Getting started
+Make a project, and add the package to it:
 
-fn main() {
-  half = Format.new(5)  // 5 exponent bits leave 10 for the fraction.
-  changes = List.filled(1000, 0.0001)
-  var rounders = [Rounder.nearest(half), Rounder.stochastic(half, seed: 42)]
-  for edit rounder in rounders {
-    var cells = List.filled(1000, rounder.round(20.0))  // Each takes two bytes.
-    for _ in 0..10_000 { rounder.nudge_all(edit cells, changes) }
-    mean = cells.map(cell => half.widen(cell)).sum() / 1000.0
-    Console.print(mean.to_fixed(1))  // 20.0 with nearest rounding, and then 21.0
-  }
-}
-```
+    stet new model tool empty
+    cd model
+    stet add PATH/TO/smallfloat local/smallfloat
 
-A number is a `Small`, whose one field is `bits: u16`. It doesn't record its format, so read it with the one that made it. `==` compares bits, so widen numbers to compare their values.
+Put this in src/main.stet, and run it with `stet run`. It warms 1,000 cells by 1 K, in increments that are far smaller than a cell can show.
 
-| Call | What it does |
-|-|-|
-| `Format.new(exponent_bits)` | Makes a format with 1 to 11 exponent bits. 5 is IEEE half precision, and 8 is bfloat16. |
-| `format.fraction_bits()`, `max_value()`, `smallest_positive()` | Describe the format. |
-| `format.widen(small)` | Returns a number's exact value as an F64. |
-| `format.round_nearest(x)`, `round_with_noise(x, noise)` | Round with no rounder, the second with 32 random bits of your own. |
-| `Rounder.nearest(format)`, `Rounder.stochastic(format, seed)` | Make a rounder. |
-| `rounder.round(x)` | Rounds an F64. |
-| `rounder.add(a, b)`, `subtract`, `multiply`, `divide`, `sqrt(a)` | Work in F64, and round the result. |
-| `rounder.nudge(a, change)` | Adds an F64, which may be far too small for the format. |
-| `format.widen_all(smalls, edit values)`, `rounder.round_all(values, edit smalls)`, `rounder.nudge_all(edit smalls, changes)` | Give the same results for whole slices, with vector code. The two slices must be the same size. |
-| `rounder.stream(index)` | Returns an independent rounder for one piece of a parallel job. Don't copy a rounder for that, since a copy repeats its random bits. **So does asking for the same index again,** as below. |
-
-- **Each step needs its own stream.** `stream` starts from the same draws whenever it's given the same index, so the same cells round up at every step, with no warning. Nudge the example's cells with `rounder.stream(0)`, asked for afresh each time, and instead of ending near 21, 995 of them stay at 20 and one reaches 128. Ask for `rounder.stream(step).stream(piece)`, or make each piece's stream once and keep it for the whole run.
-- **The layout** is IEEE 754's, with signed zeros, subnormals, infinities and NaNs.
-- **Stochastic rounding** adds 32 random bits from SplitMix64 below the kept part, and truncates. So the odds are right to 1 in 2^32, and a change of less than 2^-32 of the gap between two numbers can still be lost.
-- **Overflow** gives an infinity, which counts as the neighbour one step above the largest value.
-
-## Fields
-A `Field` holds two-byte cells that you use in your own units, and that you can save and resume. Its `Fit` does the shifting and scaling: a cell stands for offset + scale × its number.
-
-```stet file=resuming.stet
-import io
-import local/smallfloat { Field, Fit }
+```stet file=warming.stet
+import local/smallfloat { Field, Fit, Rounding }
 
 fn main() {
   kelvin = Fit.by_span(180.0, 330.0)  // Near 288 K, this has steps of 1/256 K.
-  var air = Field.filled(kelvin, :seeded(42), 1000, 288.0)
-  warm(edit air)
-  io.save("air.field", air.save())
+  for rounding in [Rounding.nearest, Rounding.seeded(42)] {
+    var air = Field.filled(kelvin, rounding, 1000, 288.0)
+    for _ in 0..10_000 {
+      air.update((_start, edit temperatures) => {
+        for edit temperature in temperatures { temperature += 0.0001 }
+      })
+    }
 
-  var resumed = Field.load(io.read("air.field"))
-  warm(edit resumed)
-  warm(edit air)
-  Console.print("{resumed.save() == air.save()}")  // true
-
-  var values = List.filled(resumed.size(), 0.0)
-  resumed.read_run(0, edit values)
-  Console.print((values.sum() / 1000.0).to_fixed(1))  // 289.0
-}
-
-fn warm(edit air: Field) {
-  for _ in 0..5000 {
-    air.update((_start, edit temperatures) => {
-      for edit temperature in temperatures { temperature += 0.0001 }
-    })
+    var values = List.filled(air.size(), 0.0)
+    air.read_run(0, edit values)
+    Console.print((values.sum() / 1000.0).to_fixed(1))  // 288.0, and then 289.0
   }
 }
 ```
 
-### Which fit
-- **By span,** for a quantity whose differences matter equally everywhere, such as temperature, sea-level pressure or a wind component. The steps are scale/8192 in the middle half of the range, and twice that outside it. The exponent has two bits, the offset is the midpoint to the nearest scale/8192, and the scale is the smallest power of two that holds both ends.
-  - If 0 is one of the ends or lies between them, it reads back as exactly 0. Where that offset would leave no cell for 0, it's the midpoint to the nearest scale/4096 instead. Either way, a tie goes to the even multiple.
-  - A loaded field has the fit that was saved, so one from an earlier version may have no cell for 0. To give it one, copy its values as under [Ensembles](#ensembles), but into a field with a new fit, which rounds them again.
-- **By magnitude,** for a quantity that ranges over powers of ten, such as a mixing ratio or a concentration. Every size between the ends has about the same relative precision. Smaller values, zero and negative values can be stored too. The offset is 0, the exponent has the fewest bits that make both ends normal, and the scale is the largest that does.
+The field that rounds to nearest never warms. The seeded one rounds stochastically, and warms by the whole degree.
+
+## Choosing a fit
+A `Fit` says which values a field can hold. Each cell stands for offset + scale × a sixteen-bit float.
+
+- **Fit by span** if a quantity's differences matter equally everywhere, as with temperature, pressure or wind. The steps are scale/8192 in the middle half of the range, and twice that outside it. If the span includes 0, even as an end, 0 reads back exactly.
+- **Fit by magnitude** if a quantity ranges over powers of ten, as a concentration does. Every size between the ends has about the same relative precision. Smaller values, zero and negative values can be stored too.
 
 | Quantity | Fit | Exponent bits | Offset | Scale |
 |-|-|-|-|-|
@@ -86,28 +48,32 @@ fn warm(edit air: Field) {
 | Pressure, Pa | `Fit.by_span(50_000.0, 110_000.0)` | 2 | 80,000 | 8192 |
 | Mixing ratio | `Fit.by_magnitude(1e-9, 1e-6)` | 4 | 0 | 2^-24 |
 
-Ask for all the room that a run may need, since a value beyond the range overflows to an infinity. A fit fails with a `FitError` if an end isn't finite, the first isn't below the second, a magnitude isn't positive, or some finite cell wouldn't be exactly a double, as with the span 1e15 to 1e15 + 1.
+**Ask for all the room that a run may need,** since a value beyond the range overflows to an infinity. The span 0 to 1,000 only reaches from about −12 to 1,012, and some spans have no room beyond their ends. A fit's `lowest()` and `highest()` give its range, and its `format`, `offset` and `scale` say what was chosen:
 
-### Calls
+- A span has two exponent bits, and its scale is the smallest power of two that holds both ends. Its offset is the midpoint to the nearest scale/8192, or to the nearest scale/4096 if the span includes 0 and would otherwise have no cell for it. A tie goes to the even multiple.
+- Magnitudes have an offset of 0, the fewest exponent bits that make both ends normal, and the largest scale that does.
+
+A fit fails with a `FitError` if an end isn't finite, the first isn't below the second, a magnitude isn't positive, or some finite cell wouldn't be exactly a double, as with the span 1e15 to 1e15 + 1.
+
+## Using a field
 | Call | What it does |
 |-|-|
-| `fit.format`, `offset`, `scale`, `lowest()`, `highest()` | Describe a fit and its range. |
-| `Field.of(fit, rounding, values)`, `Field.filled(fit, rounding, count, value)` | Make a field. The rounding is `:nearest` or `:seeded(seed)`. |
+| `Field.of(fit, rounding, values)`, `Field.filled(fit, rounding, count, value)` | Make a field. The rounding is `:nearest` or `:seeded(seed)`. **Give each field its own seed.** |
 | `field.fit`, `size()` | Describe a field. |
-| `field.read(at)`, `write(at, value)`, `nudge(at, change)` | Use one cell. Writing rounds (value − offset)/scale, and nudging rounds number + change/scale, both worked in doubles. So a nudge keeps a change that adding to the value would lose. |
+| `field.read(at)`, `write(at, value)`, `nudge(at, change)` | Use one cell. Writing rounds (value − offset)/scale, and nudging rounds the cell's float + change/scale, both worked in doubles. |
 | `field.read_run(start, edit values)`, `write_run(start, values)`, `nudge_run(start, changes)` | Give the same results for a run of cells, with vector code and no allocation. |
-| `field.update((start, edit values) => …)` | Hands your code the field in pieces of up to 1,024 values, on all cores, and writes back what it leaves. Your code can read what it captures, but can't change it or fail. To read neighbouring cells, capture a copy of the field, and update the original. **It loses a change that's too small to alter the value as a double,** as below. |
-| `field.clip(floor, ceiling)` | Pulls every finite cell within the bounds, and returns the counts `raised` and `lowered`. Either bound may be left out, or both. |
+| `field.update((start, edit values) => …)` | Hands your code the field in pieces of up to 1,024 values, on all cores, and writes back what it leaves. Your code can't fail, or change what it captures. To read neighbouring cells, capture a copy of the field. **It can lose a tiny change,** as below. |
 | `field.census()` | Returns the counts `nans` and `infinities`, and the `least` and `greatest` finite values, or none. |
-| `field.save()`, `Field.load(bytes)` | Turn a field into bytes and back. Loading fails with a `LoadError` that says what's wrong. **Fields that are loaded from the same bytes share their draws,** so see [Ensembles](#ensembles) to start several from one save. |
 
-A seeded field uses the draws of `Rounder.stochastic` with its seed, one for each value that's made, written or nudged, in order. An update counts as writing every cell. Another field with the same seed repeats those draws, so give each field its own.
+A position or a run that's outside the field panics.
+
+A *draw* is the 32 random bits that one rounding uses. A seeded field uses the draws of `Rounder.stochastic` with its seed, one for each value that's made, written or nudged, in order. An update counts as writing every cell. Another field with the same seed repeats those draws.
 
 Two mistakes spoil a run with no warning:
-- **Starting each step from a fresh copy of one field.** A copy repeats its draws, so the same cells round up at every step, as with a repeated stream. Most never move, and a few run away. Keep one field for the whole run, make every change to that one, and only read its copies.
-- **Adding a tiny change in an update.** Your code adds in doubles, so a change that's too small to alter the value is gone before it's rounded, and one that's only a little larger is distorted. With the span 1e9 to 1e9 + 1 and seed 42, adding 1e-8 in each of 10,000 updates leaves the mean where it was, while nudges raise it by 0.0000986. Use `nudge` or `nudge_run` for such a change. Reading a cell and writing the sum loses it too.
+- **Don't start each step from a fresh copy of one field.** A copy repeats its draws, so the same cells round up at every step. Most never move, and a few run away. Keep one field for the whole run, and only read its copies.
+- **Add a tiny change with `nudge` or `nudge_run`.** In an update, or between a read and a write, your code adds in doubles. A change that's too small to alter the value is lost there, and a slightly larger one is distorted. With the span 1e9 to 1e9 + 1 and seed 42, adding 1e-8 in each of 10,000 updates leaves the mean where it was, while nudges raise it by 0.0000986.
 
-### Clipping
+## Clipping
 To keep a quantity within its physical bounds, clip the field after each step. Setting values to the bound in an update doesn't hold, since the bound is then rounded, and may land outside.
 
 ```stet file=clipping.stet
@@ -121,13 +87,41 @@ fn main() {
 ```
 
 - A cell below the floor becomes the fit's least value at or above it, and a cell above the ceiling becomes its greatest value at or below it. Other cells keep their bits.
-- **Infinities and NaNs stay as they are,** and aren't counted, so a clip never hides an overflow from a census. A fit may have almost no room beyond its ends: the span 0 to 1,000 only reaches from about −12 to 1,012, and some spans have none. So ask for ends that include your overshoots.
+- **Infinities and NaNs stay as they are,** and aren't counted, so a clip never hides an overflow from a census. So ask for a fit whose ends include your overshoots.
 - −0 and 0 compare as equal, and a cell that's moved never holds −0.
 - A clip does the same with either rounding, uses no draws and allocates nothing. The field doesn't remember the bounds.
 - It fails with a `ClipError`, and changes nothing, if a bound isn't finite, the floor is above the ceiling, or the fit has no finite value within the bounds. Otherwise they may be equal, or beyond the fit's range.
 
+## Saving and resuming
+`field.save()` returns a field as bytes. `Field.load(bytes)` returns a field that carries on exactly as the saved one would, or fails with a `LoadError` that says what's wrong.
+
+This example writes a file, so first add the line `may edit air.field` to the `limits` block in your package.stet.
+
+```stet file=resuming.stet
+import io
+import local/smallfloat { Field, Fit }
+
+fn main() {
+  var air = Field.filled(Fit.by_span(180.0, 330.0), :seeded(42), 1000, 288.0)
+  warm(edit air)
+  io.save("air.field", air.save())
+
+  var resumed = Field.load(io.read("air.field"))
+  warm(edit resumed)
+  warm(edit air)
+  Console.print("{resumed.save() == air.save()}")  // true
+}
+
+fn warm(edit air: Field) {
+  changes = List.filled(air.size(), 0.0001)
+  for _ in 0..5000 { air.nudge_run(0, changes) }
+}
+```
+
+A loaded field has the fit that was saved, so one from an earlier version may have no cell for 0. To give it one, copy its values as below, but into a field with a new fit, which rounds them again.
+
 ### Ensembles
-A loaded field carries on with the draws that were saved. So members of an ensemble that are loaded from the same bytes round alike, with no warning: two that should have been unrelated had rounding errors with a correlation of 0.96. No call changes a field's seed, so make each member as a new field, and copy the values in.
+**Fields that are loaded from the same bytes share their draws,** with no warning. Two that should have been unrelated had rounding errors with a correlation of 0.96. No call changes a field's seed, so make each member of an ensemble as a new field, and copy the values in.
 
 ```stet file=ensemble.stet
 import local/smallfloat { Field, Fit }
@@ -155,7 +149,7 @@ fn main() {
 }
 ```
 
-Each member starts with exactly the saved values, since it has the saved fit. The update copies them a piece at a time, so the whole field is never held as doubles. Give each member a seed that no other has, and that the saved run didn't use.
+Each member starts with exactly the saved values, and the whole field is never held as doubles. Give each member a seed that no other has, and that the saved run didn't use.
 
 ### The saved bytes
 A field of n cells takes 2n + 52 bytes. Numbers are little-endian.
@@ -177,7 +171,49 @@ A field of n cells takes 2n + 52 bytes. Numbers are little-endian.
 
 In a nearest field, the entries at 7, 32 and 40 are zero. The checksum catches accidents, and not deliberate changes.
 
+## Numbers without a field
+A `Format` divides sixteen bits between exponent and fraction, and a `Rounder` rounds to it. The layout is IEEE 754's, with signed zeros, subnormals, infinities and NaNs.
+
+```stet file=rounders.stet
+import local/smallfloat { Format, Rounder }
+
+fn main() {
+  half = Format.new(5)  // 5 exponent bits leave 10 for the fraction.
+  changes = List.filled(1000, 0.0001)
+  var rounders = [Rounder.nearest(half), Rounder.stochastic(half, seed: 42)]
+  for edit rounder in rounders {
+    var cells = List.filled(1000, rounder.round(20.0))  // Each takes two bytes.
+    for _ in 0..10_000 { rounder.nudge_all(edit cells, changes) }
+    mean = cells.map(cell => half.widen(cell)).sum() / 1000.0
+    Console.print(mean.to_fixed(1))  // 20.0 with nearest rounding, and then 21.0
+  }
+}
+```
+
+A number is a `Small`, whose one field is `bits: u16`. **It doesn't record its format,** so read it with the one that made it. `==` compares bits, so widen numbers to compare their values.
+
+| Call | What it does |
+|-|-|
+| `Format.new(exponent_bits)` | Makes a format with 1 to 11 exponent bits. 5 is IEEE half precision, and 8 is bfloat16. |
+| `format.fraction_bits()`, `max_value()`, `smallest_positive()` | Describe the format. |
+| `format.widen(small)` | Returns a number's exact value as an F64. |
+| `format.round_nearest(x)`, `round_with_noise(x, noise)` | Round with no rounder, the second with 32 random bits of your own. |
+| `Rounder.nearest(format)`, `Rounder.stochastic(format, seed)` | Make a rounder. |
+| `rounder.round(x)` | Rounds an F64. |
+| `rounder.add(a, b)`, `subtract`, `multiply`, `divide`, `sqrt(a)` | Work in F64, and round the result. |
+| `rounder.nudge(a, change)` | Adds an F64, which may be far too small for the format. |
+| `format.widen_all(smalls, edit values)`, `rounder.round_all(values, edit smalls)`, `rounder.nudge_all(edit smalls, changes)` | Give the same results for whole slices, with vector code. The two slices must be the same size. |
+| `rounder.stream(index)` | Returns an independent rounder for one piece of a parallel job. Don't copy a rounder for that, since a copy repeats its random bits. **So does asking for the same index again,** as below. |
+
+An exponent width that's out of range panics, and so do slices of different sizes.
+
+- **Each step needs its own stream.** A stream depends only on the seed and the index, so asking for the same one rounds the same cells up at every step, with no warning. If each of the example's steps asks for `rounder.stream(0)`, 995 cells stay at 20 and one reaches 128. Ask for `rounder.stream(step).stream(piece)`, or make each piece's stream once and keep it for the whole run.
+- **Stochastic rounding** adds 32 random bits from SplitMix64 below the kept part, and truncates. So a change of less than 2^-32 of the gap between two numbers can still be lost, here or in a field.
+- **Overflow** gives an infinity, which counts as the neighbour one step above the largest value.
+
 ## The demo
+The demo is a model of permafrost. Build and run it from this package's folder:
+
     stet build demo/main.stet -o tmp/permafrost
     tmp/permafrost
     tmp/permafrost --exponent-bits 8 --seed 7 --columns 64
@@ -194,7 +230,7 @@ It warms the surface of 32 columns of permafrost by 8 °C over 300 years, in dai
 With nearest rounding the deep soil never warms at all. With stochastic rounding, in the same two bytes a cell, it follows the doubles to about 0.02 °C.
 
 ## Speed
-The demo's three runs, of 112 million cell updates each, take 0.5 s in all on one core of a Xeon server, and 0.15 s on four. bench/main.stet times the package alone, and gave these nanoseconds for each number on one core:
+On one core of a Xeon server, bench/main.stet gave these nanoseconds for each number:
 
 | | `widen_all` | `round_all` | `nudge_all` | `nudge` |
 |-|-|-|-|-|
@@ -203,58 +239,37 @@ The demo's three runs, of 112 million cell updates each, take 0.5 s in all on on
 | Nearest, AVX-512 | 0.4 | 0.4 | 0.9 | 7 |
 | Nearest, AVX2 | 0.8 | 0.9 | 1.8 | 7 |
 
-A field's calls on runs take 0.9 to 1.3 times as long as those on slices, by bench/runs.stet. The exception is values so tiny that they're subnormal as doubles, below about 2e-308 before or after scaling. The processor multiplies those slowly, and they took 12 times as long. A hundred million cells take about 0.06 s to update on four cores, 0.05 to 0.1 s to clip on one, 0.1 s to save or load, and 0.2 s for a census.
+A field's calls on runs take 0.9 to 1.3 times as long as those on slices, by bench/runs.stet. Values below about 2e-308, before or after scaling, took 12 times as long, since the processor multiplies those slowly.
 
-## What's proved, and what's tested
-**Proved,** for every format, every F64 and any noise, which is the 32 random bits that one rounding draws. Most of these are laws in proved.stet.
-- A number widens to its exact value. Unless it's a NaN, either rounding gives it back unchanged.
-- Any other value lands on one of its own two neighbours, and keeps its sign.
-- For a value in range, the share of the noise that picks each neighbour is its closeness, to 1 in 2^32. So the mean result is the value itself, to within 2^-32 of the gap.
-- For a value in range, nearest rounding gives the closest number, and the even one in a tie.
-- A NaN stays a NaN, and rounding makes no others. A value that's a whole step beyond the largest one becomes infinite.
-- `max_value` is the largest finite number, and `smallest_positive` is the smallest above zero.
-- Both tuned roundings return exactly the bits that exact.stet does. That's a plain version in integers of any size, and it's what "exact value" means here.
-- A rounder makes those roundings, with its seed's draws in turn, and an operation rounds its F64 result once. The calls on slices give the same results as single calls and leave the rounder the same, however the work is cut up.
-- Different seeds differ within their first two draws, and so do the streams of one rounder. A stream doesn't depend on what its parent has drawn.
-- A seed's draws come in pairs, and none of its first 2^64 pairs repeats. It follows that every value of the noise is equally common over that period.
-- Two `Small`s with the same sixteen bits are identical. Their size in memory is only tested.
-- No call panics, given an exponent width in range and slices of matching size.
+A hundred million cells take about 0.06 s to update on four cores, 0.05 to 0.1 s to clip on one, 0.1 s to save or load, and 0.2 s for a census. The demo's three runs, of 112 million cell updates each, take 0.5 s in all on one core, and 0.15 s on four.
 
-**Proved of fields,** for every fit and size:
-- Making, writing and nudging round each value once, with the field's next draw, and leave the other cells alone. Runs give the same cells and draws as single calls, and read the same values.
-- An update that sets the cells to any list of values ends with the same cells and draws as writing each in turn. That your code is handed the cells' current values is only tested.
-- A census has the right counts, and the least and greatest of the finite values that the cells read as.
-- A clip moves each finite cell that reads beyond a bound to one that reads within the bounds, as close to that bound as any cell can, and never to the bits of −0. It counts them rightly. Every other cell keeps its bits, including infinities and NaNs, and the fit and the draws are unchanged. Clipping again changes nothing.
-- A clip is refused just when a bound isn't finite or the fit has no finite value within the bounds, as when the floor is above the ceiling. The field is then unchanged. Which reason it gives is only tested.
-- A saved field loads as the very same field, at the same place in its draws, provided that loading rebuilds the same fit. That it does, and so never refuses a good save, is only tested.
-- Saved bytes are refused if they're cut short, have anything after them or have any one byte changed. That covers any bytes that a program can hold.
-- Making a fit and loading never panic, on any input. Nor does any other call, given positions in the field, unless an update's own code does.
+## What's proved, and what's only tested
+The rounding is proved. **That a field holds the right values in your units is only tested.**
 
-**Those rules don't prove that a field holds the right values in your units.** These parts are only tested:
-- A new field uses the rounding and the seed that you asked for.
-- The right fit is chosen, nothing between its ends overflows, and 0 reads back as 0 in a span that includes it.
-- Values and changes are converted rightly to and from your units. So a cell reads exactly, writing back what you read changes no value, and any other value in range lands on one of its two neighbours.
+### Proved
+These hold for every format, fit, value and draw. The laws are in proved.stet, and other claims are on the calls.
 
-**Where the proofs stop.** The odds count values of the noise, so they're probabilities only as far as the draws of a real run look random, which is only tested. An operation's rules are about its F64 result, which has already been rounded to F64. The proofs assume that memory doesn't run out. They're about the package's source, and `stet add` doesn't prove them again in your project, though `stet prove deps` does. A program that trusts a published copy assumes its claims, and needn't prove them again. slow/publish.sh checks that with a trial release, which takes minutes and isn't in the gate. Nothing is proved about the demo.
+- **Exact values.** A number widens to its exact value. Unless it's a NaN, either rounding gives it back unchanged. `max_value` and `smallest_positive` are what they say.
+- **Neighbours.** Any other value keeps its sign, and lands on one of its two neighbours. In range, nearest rounding gives the closer one, and the even one in a tie.
+- **Odds.** In range, the share of all possible draws that picks each neighbour is its closeness, to 1 in 2^32. So their mean result is the value, to within 2^-32 of the gap.
+- **Overflow.** A NaN stays a NaN, and rounding makes no others. A value that's a whole step beyond the largest number becomes infinite.
+- **Batches.** A rounder or a field rounds each F64 result once, with its next draw, and leaves other cells alone. Slices, runs and an update's writes end as single calls would.
+- **Seeds.** Different seeds differ within two draws, and so do one rounder's streams. None of a seed's first 2^64 pairs of draws repeats.
+- **Censuses.** The counts and the ends are right for the values that the cells read as.
+- **Clips.** A finite cell beyond a bound moves to the closest value within the bounds, and is counted. Nothing else changes. A clip is refused just when a bound isn't finite or no finite value is within them.
+- **Saves.** A saved field loads as the very same field, provided that loading rebuilds its fit. Bytes that are cut short, run on or have any one byte changed are refused.
+- **Panics.** No call panics, unless you give it a bad width, size or position, or an update's own code does.
 
-**Checked at run time,** where the caller doesn't prove them: the exponent's width, that two slices are the same size, and that a position or a run is inside its field. A wrong one panics.
+An operation's rules are about its result as an F64, which has already been rounded once. The proofs assume that memory doesn't run out. `stet prove deps` repeats them in your project, though `stet add` doesn't. A program that trusts a published copy assumes its claims, and slow/publish.sh checks that it can.
 
-**Checked by the compiler:** the calls on slices and on runs, and a clip, never allocate, in this project and in the one importing program that test/importer.sh makes. That isn't checked in your program unless you write `claim never allocates` on your own function, and never in JavaScript.
+### Only tested
+- **Fits.** The right fit or refusal is chosen, nothing between the ends overflows, and 0 reads back as 0 in a span that includes it. The tests use generated ends, and a plain version in big integers.
+- **Units.** Values and changes are converted rightly. So a cell reads exactly, writing back what you read changes no value, and any other value in range lands on a neighbour. The tests try every finite cell of 13 fits.
+- **Fields.** A new field uses the rounding and the seed that you asked for. An update is handed the cells' current values. An ensemble's members start with the saved values, and have unrelated errors.
+- **Saves.** Loading rebuilds the saved fit, even an earlier version's, and refuses an impossible one. The bytes match the layout above.
+- **Refusals.** A clip or a load that fails gives the right reason.
+- **Randomness.** The generator is SplitMix64, and a real run's draws pick each neighbour as often as they should. Nearby seeds and their streams share no run of draws, though any two can coincide, with odds of about 1 in 2^64.
+- **Built programs.** A cell takes two bytes, a hundred million update in seconds, and results don't depend on the cores or the width of the vectors. Calls on runs take at most twice as long as those on slices.
+- **The demo and the examples.** The demo's physics matches exact solutions for conduction and thaw. It and the examples print what this page shows.
 
-**Only tested:**
-- The generator is SplitMix64, its draws pick each neighbour as often as they should, and nearby seeds and their streams share no run of draws.
-- Streams differ from their parent and from other seeds' streams, for seeds and indexes that count out from a common base. A generator has a 64-bit key, so any two can still coincide, with odds of about 1 in 2^64.
-- The conversions agree with a second plain version, in floats, in plain.tests. That's on every number and every tie of every format, and on samples of other values. They also agree with std's half precision and bfloat16.
-- Each way of making a fit gives the fit, or the refusal, that a plain version in big integers does, in plain_fit.tests. That's on generated ends, many of them at ties and at the limits of a double.
-- Every finite cell reads exactly, is written back unchanged, and a value between two lands on one of them. That's on every cell of 13 fits, from ordinary ones to the most extreme. Writing and nudging follow their formulas with the seed's draws, and nothing between generated ends overflows.
-- A clip agrees with a plain version that tries every value, on all 65,536 cells of those 13 fits, with 40 pairs of bounds each. A built program clips a hundred million cells rightly with either width of vector.
-- 0 reads back as 0, with either rounding, in generated spans of every size that include it.
-- Saved bytes match the layout above, and loading refuses a fit that neither way could ever give. A field that an earlier version saved with no cell for 0 keeps its fit, and carries on with the same bits.
-- An ensemble's member starts with exactly the saved values, on all 65,536 cells of those 13 fits, and two members with their own seeds have unrelated errors.
-- A built program's updates save to the same bytes as single writes, on one core and four and with either width of vector. Calls on runs take at most twice as long as those on slices.
-- The demo's physics matches exact solutions for conduction and thaw. Its batches and years each get their own random bits, and it notices an overflow in any column.
-- The built demo runs at full size in seconds, and its output doesn't depend on the cores or the width of the vectors.
-- Each cell of a list, and of the demo's ground, takes two bytes by std's `bytes.memory_size`.
-- The examples above run in a fresh project, and the demo prints the rows above.
-
-**Measured by hand:** a list of a hundred million cells takes two bytes for each, and so does a field of that size while it's updated. An update runs over three times as fast on four cores as on one.
+The compiler checks that clips, and calls on slices and runs, never allocate in this project. To have that checked in your program, write `claim never allocates` on your own function. It's never checked in JavaScript.

@@ -5,8 +5,8 @@ set -e
 package=$(pwd)
 work=$(mktemp -d)
 trap 'rm -r "$work"' EXIT
-cd "$work"
-cp "$package/package.stet" .
+stet new "$work/model" tool empty
+cd "$work/model"
 stet add "$package" local/smallfloat
 
 # Each of the README's examples has a name on its opening line, as in ```stet file=clipping.stet.
@@ -19,16 +19,22 @@ awk '
 
 # Runs an example, which has to print these lines, as its comments say.
 example_prints() {
-  mv "unchecked/$1" example.stet
+  mv "unchecked/$1" src/main.stet
   shift
-  stet run example.stet > printed
+  stet run > printed
   printf '%s\n' "$@" | cmp - printed
 }
 
-example_prints rounders.stet 20.0 21.0
-example_prints resuming.stet true 289.0
+example_prints warming.stet 288.0 289.0
 example_prints clipping.stet '1 raised to -1.798828125'
 example_prints ensemble.stet 289.0 289.1
+example_prints rounders.stet 20.0 21.0
+
+# Only this one needs a limit, which is the one that the README gives.
+limit=$(grep -o 'may edit [a-z.]*' "$package/README.md")
+awk -v limit="$limit" '{ print } /^limits / { print "  " limit }' package.stet > limited
+mv limited package.stet
+example_prints resuming.stet true
 
 for example in $(ls unchecked); do
   echo "nothing checks the README's example $example" >&2
