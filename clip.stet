@@ -139,11 +139,12 @@ fn first_rank_where(fit: Fit, is_high_enough: pure fn(F64) -> Bool) -> Rank {
   while low < high {
     invariant -fit.format.infinite_rank() < low <= high <= fit.format.infinite_rank()
 
-    // The rank before `low` is too low, and `high` is high enough, so the answer is between them.
+    // The rank before `low` is too low.
     invariant if ranks.is_finite(fit.format, low - 1) {
       not is_high_enough(fit.value_of(Small.of_rank(low - 1)))
     }
 
+    // And `high` is high enough, so the answer is between them.
     invariant if ranks.is_finite(fit.format, high) {
       is_high_enough(fit.value_of(Small.of_rank(high)))
     }

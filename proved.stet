@@ -54,7 +54,6 @@ pub proof fn smallest_positive_is_the_smallest(format: Format, small: Small) {
   numbers_pass_unchanged(format, first, 0)
   order.doubles_compare_by_value(smallest, 0.0)
   if format.widen(small) > 0.0 {
-    neighbours.widening_keeps_order(format, first, small)
     neighbours.widening_keeps_order(format, small, first)
     order.doubles_compare_by_value(format.widen(small), 0.0)
   }

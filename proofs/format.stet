@@ -188,6 +188,5 @@ pub proof fn widening_keeps_kind(format: Format, small: Small) {
   claim x.is_nan() == (magnitude > exact.infinity(width))
   claim if not x.is_nan() { exact.sign(x) == small.bits & 0x8000 }
 
-  prove if magnitude > exact.infinity(width) { x.is_nan() } by { cases width }
-  cases width
+  prove if magnitude > exact.infinity(width) { x.is_nan() }
 }

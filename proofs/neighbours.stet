@@ -85,7 +85,6 @@ pub proof fn widening_keeps_order(format: Format, a: Small, b: Small) {
 
   widened_value(format, a)
   widened_value(format, b)
-  order.values_rise(format.exponent_bits, 0, small_magnitude(a))
   order.values_rise(
     format.exponent_bits,
     min(small_magnitude(a), small_magnitude(b)),
@@ -105,7 +104,6 @@ pub proof fn neighbour_passes_no_number(format: Format, x: F64, small: Small, ot
   if not format.widen(other).is_nan() {
     magnitudes_compare(format, x, other)
     widening_keeps_order(format, small, other)
-    widening_keeps_order(format, other, small)
     order.doubles_compare_by_value(format.widen(other), x)
     order.doubles_compare_by_value(format.widen(other), format.widen(small))
   }
@@ -132,7 +130,6 @@ pub proof fn bracket_is_inner(format: Format, x: F64, inner: Small, outer: Small
   claim exact.excess(width, x) == exact.absolute(x) - low
   claim exact.step(width, small_magnitude(inner)) == high - low
 
-  widened_value(format, inner)
   widened_value(format, outer)
   prove small_magnitude(outer) == small_magnitude(inner) + 1
   if x.is_nan() {

@@ -27,7 +27,6 @@ proof fn numbers_rise(format: Format, a: Small, b: Small) {
   neighbours.widened_value(format, a)
   neighbours.widened_value(format, b)
   neighbours.widening_keeps_order(format, a, b)
-  neighbours.widening_keeps_order(format, b, a)
   order.doubles_compare_by_value(format.widen(a), format.widen(b))
 }
 
